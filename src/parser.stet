@@ -1,0 +1,104 @@
+// Reads one domain file, whose format is in README.md.
+must only panic explicitly
+
+import ./domains { Association, Domain, Endpoint, Level, Place }
+
+pub table SyntaxError     | message: Str {
+  not_ascii               | "only a comment may have characters other than printable ASCII"
+  unknown_keyword         | "expected `domain`, `association` or `endpoint`"
+  bad_domain              | "expected `domain NAME level LEVEL`"
+  bad_level               | "the level must be a number from 0 to 7"
+  bad_association         | "expected `association NAME service SERVICE [inside DOMAIN]`"
+  bad_endpoint            | "expected `endpoint ID`"
+  bad_endpoint_id         | "the endpoint ID must be a number from 1 to 8191"
+  no_domain               | "the file must begin with `domain NAME level LEVEL`"
+  second_domain           | "a file can have only one domain"
+  endpoint_without_parent | "an endpoint must come after its `association` line"
+}
+
+pub data BadLine { line: Int, error: SyntaxError }
+
+// A file with a bad line gives no domain at all, so no part of it can reach the other checks.
+pub type Parsed = valid(Domain) | invalid(List<BadLine>)
+
+// What one line says.
+type Statement = domain(name: Text, level: Level) | association(Association) | endpoint(Endpoint)
+
+const byte_order_mark: [u8] = [0xef, 0xbb, 0xbf]
+
+pub fn parse(file: Str, contents: [u8]) -> Parsed {
+  // A file is never rejected without a reason.
+  claim if result is :invalid(reasons) { not reasons.is_empty() }
+
+  var statements = List<(Int, Statement)>(), bad_lines = List<BadLine>()
+  for index, text in (contents.strip_prefix(byte_order_mark) else contents).split('\n').list() {
+    line = index + 1
+    statement = parse_line(line, text) catch error {
+      bad_lines.push(BadLine { line, error })
+      continue
+    }
+
+    if statement is some(found) { statements.push((line, found)) }
+  }
+
+  // The order of the lines is judged only when each can be read. Otherwise one misspelled
+  // `association` would also be blamed on all of its endpoints.
+  if bad_lines.is_empty() { assemble(file, statements) } else { :invalid(bad_lines) }
+}
+
+// Returns none for a line that's blank or only a comment.
+fn parse_line(line: Int, text: [u8]) -> Statement? {
+  match words_before_comment(text) {
+    [] => none
+    ["domain", name, "level", level] => :domain(name, parse_level(level))
+    ["domain", ..] => fail SyntaxError.bad_domain
+    ["association", name, "service", service] => :association(Association { line, name, service })
+    ["association", name, "service", service, "inside", outer] =>
+      :association(Association { line, name, service, inside: outer })
+    ["association", ..] => fail SyntaxError.bad_association
+    ["endpoint", id] =>
+      :endpoint(Endpoint { line, id: id.to_int() else fail SyntaxError.bad_endpoint_id })
+    ["endpoint", ..] => fail SyntaxError.bad_endpoint
+    else => fail SyntaxError.unknown_keyword
+  }
+}
+
+// Words are printable ASCII, so that an invisible character can't split one service into two that
+// look alike, and so that any name is safe to print.
+fn words_before_comment(text: [u8]) -> List<Text> {
+  var words = List<Text>()
+  for word in text.words() {
+    if word.starts_with("#") { break }
+    if not word.all(byte => byte is '!'..='~') { fail SyntaxError.not_ascii }
+    words.push(word.utf8() else panic("ASCII is valid UTF-8"))
+  }
+
+  words
+}
+
+fn parse_level(word: Str) -> Level {
+  number = word.to_int() else fail SyntaxError.bad_level
+  Level.of(number) else fail SyntaxError.bad_level
+}
+
+// Puts each endpoint in the association above it, and the associations in the file's domain.
+fn assemble(file: Str, statements: [(Int, Statement)]) -> Parsed {
+  [(first_line, :domain(name, level)), ..] = statements
+    else return :invalid([BadLine { line: statements.first()?.0 else 1, error: :no_domain }])
+
+  var associations = List<Association>(), bad_lines = List<BadLine>()
+  for (line, statement) in statements[1..] {
+    match statement {
+      :domain(_, _) => bad_lines.push(BadLine { line, error: :second_domain })
+      :association(association) => associations.push(association)
+      :endpoint(endpoint) => if edit associations.last() is some(parent) {
+        parent.endpoints.push(endpoint)
+      } else {
+        bad_lines.push(BadLine { line, error: :endpoint_without_parent })
+      }
+    }
+  }
+
+  if not bad_lines.is_empty() { return :invalid(bad_lines) }
+  :valid(Domain { place: Place { file, line: first_line }, name, level, associations })
+}
