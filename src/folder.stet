@@ -1,0 +1,42 @@
+// Finds and reads the domain files. No other module opens a file.
+import io
+import system { FsError }
+
+// `name` is a path below the folder, and "." is the folder itself.
+pub data File { name: Text, contents: Contents }
+pub type Contents = bytes(List<u8>) | unreadable(FsError)
+
+// Returns the domain files below `top`, sorted by name. Whatever might hide one, such as a link or
+// a subfolder that can't be listed, is returned as unreadable, so that it's never passed over.
+pub fn read(top: Path) -> List<File> {
+  var files = List<File>()
+  add_files(top, edit files) catch e {
+    files.push(File { name: ".", contents: :unreadable(e.reason) })
+  }
+
+  files.sort_by(file => file.name[..])
+  files
+}
+
+fn add_files(top: Path, edit files: List<File>) {
+  folder = io.Folder.open_to_read(top)
+  entries = folder.walk(
+    enter: name => not is_hidden(name),
+    on_failure: (name, e) => files.push(File { name, contents: :unreadable(e.reason) }),
+  )
+
+  for entry in entries {
+    if is_hidden(entry.name) or entry.stat.kind is :folder { continue }
+    if entry.stat.kind is :link {
+      files.push(File { name: entry.name, contents: :unreadable(:link) })
+    } else if is_domain_file(entry.name) {
+      contents: Contents = (:bytes(folder.read(entry.name))) catch e { :unreadable(e.reason) }
+      files.push(File { name: entry.name, contents })
+    }
+  }
+}
+
+pub fn is_domain_file(name: [u8]) -> Bool { name.ends_with(".domain") }
+
+// This covers .git, and the lock and swap files of editors.
+fn is_hidden(name: Str) -> Bool { name.split('/').any(part => part.starts_with(".")) }

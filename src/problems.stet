@@ -1,0 +1,25 @@
+// The errors that a folder can have, and how each is worded.
+import printf
+import system { FsError }
+import ./parser { SyntaxError }
+
+// `line` is none for an error about a whole file or folder.
+pub data Problem { file: Text, line: Int?, cause: Cause }
+
+pub type Cause = unreadable(FsError) | syntax(SyntaxError)
+
+// One line, as in `east.domain:4: what's wrong`.
+pub fn Problem.text(self) -> Text {
+  position = if @line is some(number) { "{@file}:{number}" } else { @file }
+
+  // A file's name may have a line break or an escape in it, which could pass for another line.
+  printf.replace_control_chars("{position}: {@cause.message()}")
+}
+
+fn Cause.message(self) -> Text {
+  match self {
+    :unreadable(:link) => "symbolic links aren't followed, so what this leads to isn't checked"
+    :unreadable(reason) => "can't be read: {reason}"
+    :syntax(error) => error.message
+  }
+}
