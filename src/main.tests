@@ -53,6 +53,23 @@ test "errors are printed in order of file and line, and counted" with scenarios 
   })
 }
 
+test "a file that doesn't parse gets only its parse errors" with scenarios {
+  with_folder(() => {
+    write_file("net/provider.domain", "{provider}\nendpoint 01\nendpoint 0")
+    expect check_once().stdout == """
+      provider.domain:5: endpoint ID 1 is already used in this association, on line 3
+      provider.domain:6: endpoint ID 0 is outside 1 to 8191
+      not clean: 2 errors
+
+      """
+
+    write_file("net/operators/east.domain", "{east}\nendpoint 1\nendpoint 0\nendpoint")
+    write_file("net/provider.domain", provider)
+    expect check_once().stdout
+      == "operators/east.domain:9: expected `endpoint ID`\nnot clean: 1 error\n"
+  })
+}
+
 test "other files and hidden ones are left out" with scenarios {
   with_folder(() => {
     for name in ["README", "a.domain~", ".a.domain", ".git/a.domain", "operators/.#a.domain"] {

@@ -6,7 +6,11 @@ import ./parser { SyntaxError }
 // `line` is none for an error about a whole file or folder.
 pub data Problem { file: Text, line: Int?, cause: Cause }
 
-pub type Cause = unreadable(FsError) | syntax(SyntaxError)
+pub type Cause =
+  | unreadable(FsError)
+  | syntax(SyntaxError)
+  | id_out_of_range(id: Int)
+  | repeated_id(id: Int, first_line: Int)
 
 // One line, as in `east.domain:4: what's wrong`.
 pub fn Problem.text(self) -> Text {
@@ -21,5 +25,8 @@ fn Cause.message(self) -> Text {
     :unreadable(:link) => "symbolic links aren't followed, so what this leads to isn't checked"
     :unreadable(reason) => "can't be read: {reason}"
     :syntax(error) => error.message
+    :id_out_of_range(id) => "endpoint ID {id} is outside 1 to 8191"
+    :repeated_id(id, first_line) =>
+      "endpoint ID {id} is already used in this association, on line {first_line}"
   }
 }

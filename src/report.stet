@@ -4,6 +4,7 @@ import ./domains { Domain }
 import ./folder { File }
 import ./parser
 import ./problems { Problem }
+import ./rules
 
 // `domains` come from the files that parsed. `problems` are in order of file and line.
 pub data Report { domains: List<Domain>, problems: List<Problem> }
@@ -23,6 +24,7 @@ pub fn validate(files: [File]) -> Report {
     }
   }
 
+  problems.append(rules.check(domains))
   problems.sort_by(problem => (problem.file[..], problem.line else 0))
   Report { domains, problems }
 }
@@ -45,7 +47,7 @@ fn Report.summary(self) -> Text {
     @domains.size.with_noun("domain", "domains"),
     associations.size.with_noun("association", "associations"),
     Set.of(associations.map(each => each.service)).size.with_noun("service", "services"),
-    associations.sum(each => each.endpoints.size).with_noun("endpoint", "endpoints"),
+    associations.flat_map(each => each.endpoints).size.with_noun("endpoint", "endpoints"),
   ]
 
   "clean: {counts.join(", ")}"
