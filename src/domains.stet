@@ -5,6 +5,8 @@ pub type Level = Int where 0 <= it <= 7
 // `file` is a path below the watched folder. Lines are counted from 1.
 pub data Place { file: Text, line: Int }
 
+pub fn Place.text(self) -> Text { "{@file}:{@line}" }
+
 pub data Domain { place: Place, name: Text, level: Level, associations: List<Association> = [] }
 
 pub data Association {

@@ -1,6 +1,7 @@
 // The errors that a folder can have, and how each is worded.
 import printf
 import system { FsError }
+import ./domains { Place }
 import ./parser { SyntaxError }
 
 // `line` is none for an error about a whole file or folder.
@@ -11,6 +12,8 @@ pub type Cause =
   | syntax(SyntaxError)
   | id_out_of_range(id: Int)
   | repeated_id(id: Int, first_line: Int)
+  | repeated_domain(name: Text, first: Place)
+  | repeated_association(name: Text, first_line: Int)
 
 // One line, as in `east.domain:4: what's wrong`.
 pub fn Problem.text(self) -> Text {
@@ -28,5 +31,8 @@ fn Cause.message(self) -> Text {
     :id_out_of_range(id) => "endpoint ID {id} is outside 1 to 8191"
     :repeated_id(id, first_line) =>
       "endpoint ID {id} is already used in this association, on line {first_line}"
+    :repeated_domain(name, first) => "domain {name} is already defined, at {first.text()}"
+    :repeated_association(name, first_line) =>
+      "association {name} is already defined in this domain, on line {first_line}"
   }
 }

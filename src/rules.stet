@@ -1,20 +1,28 @@
 // Applies every rule to the domains that parsed.
 import ./domains { Domain }
 import ./endpoints
+import ./names
 import ./problems { Problem }
 
 pub spec fn are_kept(domains: [Domain]) -> Bool {
-  every domain in domains {
-    every association in domain.associations { endpoints.are_valid(association.endpoints) }
-  }
+  names.domains_differ(domains) and every domain in domains { are_kept_within(domain) }
 }
 
 pub fn check(domains: [Domain]) -> List<Problem> {
   claim result.is_empty() == are_kept(domains)
 
-  domains.flat_map(domain => check_endpoints(domain))
+  names.check_domains(domains) + domains.flat_map(domain => check_within(domain))
 }
 
-fn check_endpoints(domain: Domain) -> List<Problem> {
-  domain.associations.flat_map(each => endpoints.check(domain.place.file, each.endpoints))
+spec fn are_kept_within(domain: Domain) -> Bool {
+  names.associations_differ(domain)
+    and every association in domain.associations { endpoints.are_valid(association.endpoints) }
+}
+
+// Applies the rules that need only one file.
+fn check_within(domain: Domain) -> List<Problem> {
+  claim result.is_empty() == are_kept_within(domain)
+
+  names.check_associations(domain)
+    + domain.associations.flat_map(each => endpoints.check(domain.place.file, each.endpoints))
 }
