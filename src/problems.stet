@@ -1,7 +1,7 @@
 // The errors that a folder can have, and how each is worded.
 import printf
 import system { FsError }
-import ./domains { Place }
+import ./domains { Level, Place }
 import ./parser { SyntaxError }
 
 // `line` is none for an error about a whole file or folder.
@@ -14,6 +14,9 @@ pub type Cause =
   | repeated_id(id: Int, first_line: Int)
   | repeated_domain(name: Text, first: Place)
   | repeated_association(name: Text, first_line: Int)
+  | shared_level(service: Text, level: Level, first: Place)
+  | level_not_below(level: Level, outer_level: Level, outer: Place)
+  | no_outer(domain: Text, service: Text)
 
 // One line, as in `east.domain:4: what's wrong`.
 pub fn Problem.text(self) -> Text {
@@ -34,5 +37,11 @@ fn Cause.message(self) -> Text {
     :repeated_domain(name, first) => "domain {name} is already defined, at {first.text()}"
     :repeated_association(name, first_line) =>
       "association {name} is already defined in this domain, on line {first_line}"
+    :shared_level(service, level, first) =>
+      "service {service} is already monitored at level {level}, by {first.text()}"
+    :level_not_below(level, outer_level, outer) =>
+      "level {level} must be below level {outer_level} of the outer association, at {outer.text()}"
+    :no_outer(domain, service) =>
+      "no file that parses has a domain {domain} that monitors service {service}"
   }
 }

@@ -20,3 +20,47 @@ test "two associations can share a name only in different domains" {
   expect report_on([("a", east), ("b", "domain west level 1\nassociation gold service t")])
     == ["clean: 2 domains, 2 associations, 2 services, 0 endpoints"]
 }
+
+test "two associations on one service can't share a level, in two domains or in one" {
+  east = "domain east level 2\nassociation gold service s"
+  expect report_on([("a", east), ("b", "domain west level 2\nassociation gold service s")])
+    == ["b:2: service s is already monitored at level 2, by a:2", "not clean: 1 error"]
+  expect report_on([("a", "{east}\nassociation silver service s")])
+    == ["a:3: service s is already monitored at level 2, by a:2", "not clean: 1 error"]
+}
+
+test "an inner association needs a lower level than its outer one" {
+  inner_level = each(0..8)
+  outer_level = each(0..8)
+  lines = report_on([
+    ("a", "domain east level {inner_level}\nassociation gold service s inside provider"),
+    ("b", "domain provider level {outer_level}\nassociation gold service s"),
+  ])
+
+  expect lines[0]
+    == if inner_level < outer_level {
+      "clean: 2 domains, 2 associations, 1 service, 0 endpoints"
+    } else {
+      "a:2: level {inner_level} must be below level {outer_level} of the outer association, at b:2"
+    }
+}
+
+test "an association can't be inside itself, or inside one that's inside it" {
+  expect report_on([("a", "domain east level 1\nassociation gold service s inside east")])
+    == ["a:2: level 1 must be below level 1 of the outer association, at a:2", "not clean: 1 error"]
+  expect report_on([
+    ("a", "domain east level 1\nassociation gold service s inside west"),
+    ("b", "domain west level 2\nassociation gold service s inside east"),
+  ])
+    == ["b:2: level 2 must be below level 1 of the outer association, at a:2", "not clean: 1 error"]
+}
+
+test "the outer domain has to monitor the same service, in a file that parses" {
+  inner = ("a", "domain east level 1\nassociation gold service s inside provider")
+  missing = "a:2: no file that parses has a domain provider that monitors service s"
+  expect report_on([inner]) == [missing, "not clean: 1 error"]
+  expect report_on([inner, ("b", "domain provider level 4\nassociation gold service t")])
+    == [missing, "not clean: 1 error"]
+  expect report_on([inner, ("b", "domain provider level 4\nassociation gold service s\nendpoint")])
+    == [missing, "b:3: expected `endpoint ID`", "not clean: 2 errors"]
+}

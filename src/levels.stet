@@ -1,0 +1,100 @@
+// The rule that the associations on one service have strictly increasing levels, from the innermost
+// to the outermost. Such an order exists exactly when no two of them share a level, and each that
+// says it's inside another has the lower level.
+import ./domains { Association, Domain, Level, Place }
+import ./problems { Cause, Problem }
+import ./repeats
+
+// An association, with what it takes from its domain.
+data Layer { place: Place, domain: Text, level: Level, service: Text, inside: Text? }
+
+fn layer_of(domain: Domain, association: Association) -> Layer {
+  Layer {
+    place: Place { file: domain.place.file, line: association.line },
+    domain: domain.name,
+    level: domain.level,
+    service: association.service,
+    inside: association.inside,
+  }
+}
+
+fn layers_of(domains: [Domain]) -> List<Layer> {
+  domains.flat_map(domain => domain.associations.map(each => layer_of(domain, each)))
+}
+
+pub spec fn increase_strictly(domains: [Domain]) -> Bool {
+  have_no_ties(layers_of(domains))
+    and every inner in layers_of(domains) { is_nested_properly(inner, layers_of(domains)) }
+}
+
+pub fn check(domains: [Domain]) -> List<Problem> {
+  claim result.is_empty() == increase_strictly(domains)
+
+  layers = layers_of(domains)
+  check_ties(layers) + check_nesting(layers)
+}
+
+spec fn have_no_ties(layers: [Layer]) -> Bool {
+  every later in 0..layers.size {
+    every earlier in 0..later {
+      layers[earlier].service != layers[later].service
+        or layers[earlier].level != layers[later].level
+    }
+  }
+}
+
+fn check_ties(layers: [Layer]) -> List<Problem> {
+  claim result.is_empty() == have_no_ties(layers)
+
+  repeats.find(layers.map(layer => (layer.service, layer.level))).map(repeat => {
+    Layer { place, service, level, .. } = layers[repeat.again]
+    first = layers[repeat.first].place
+    Problem { file: place.file, line: place.line, cause: :shared_level(service, level, first) }
+  })
+}
+
+spec fn encloses(outer: Layer, inner: Layer) -> Bool {
+  inner.inside == outer.domain and outer.service == inner.service
+}
+
+// What `inside` names exists, and has a higher level.
+spec fn is_nested_properly(inner: Layer, layers: [Layer]) -> Bool {
+  (inner.inside is none or any outer in layers { encloses(outer, inner) })
+    and every outer in layers {
+      if encloses(outer, inner) { inner.level < outer.level }
+    }
+}
+
+fn check_nesting(layers: [Layer]) -> List<Problem> {
+  claim result.is_empty() == every inner in layers { is_nested_properly(inner, layers) }
+
+  outers = by_domain_and_service(layers)
+  layers.filter_map(inner => {
+    outer_domain = try inner.inside
+    cause: Cause = if outers.get((outer_domain, inner.service)) is some(outer) {
+      if inner.level < outer.level { return none }
+      :level_not_below(inner.level, outer.level, outer.place)
+    } else {
+      :no_outer(outer_domain, inner.service)
+    }
+
+    Problem { file: inner.place.file, line: inner.place.line, cause }
+  })
+}
+
+// If two domains have the same name, which is an error of its own, this keeps the lower level.
+fn by_domain_and_service(layers: [Layer]) -> Map<(Text, Text), Layer> {
+  claim every key, kept in result { layers.has(kept) and key == (kept.domain, kept.service) }
+  claim every layer in layers {
+    result.get((layer.domain, layer.service)) is some(kept) and kept.level <= layer.level
+  }
+
+  var lowest = Map<(Text, Text), Layer>()
+  for layer in layers {
+    key = (layer.domain, layer.service)
+    if lowest.get(key) is some(kept) and kept.level <= layer.level { continue }
+    lowest[key] = layer
+  }
+
+  lowest
+}
