@@ -18,7 +18,7 @@ fn layer_of(domain: Domain, association: Association) -> Layer {
   }
 }
 
-fn layers_of(domains: [Domain]) -> List<Layer> {
+spec fn layers_of(domains: [Domain]) -> [Layer] {
   domains.flat_map(domain => domain.associations.map(each => layer_of(domain, each)))
 }
 
@@ -30,7 +30,7 @@ pub spec fn increase_strictly(domains: [Domain]) -> Bool {
 pub fn check(domains: [Domain]) -> List<Problem> {
   claim result.is_empty() == increase_strictly(domains)
 
-  layers = layers_of(domains)
+  layers = domains.flat_map(domain => domain.associations.map(each => layer_of(domain, each)))
   check_ties(layers) + check_nesting(layers)
 }
 
@@ -97,4 +97,22 @@ fn by_domain_and_service(layers: [Layer]) -> Map<(Text, Text), Layer> {
   }
 
   lowest
+}
+
+// The harm, stated on the domains as they were written: of two associations on one service, neither
+// has the other's level, and one that's inside the other never has the higher level.
+pub proof fn clean_levels_never_clash(
+  domains: [Domain],
+  one_domain: Domain,
+  one: Association,
+  other_domain: Domain,
+  other: Association,
+) {
+  require increase_strictly(domains)
+  require domains.has(one_domain), one_domain.associations.has(one)
+  require domains.has(other_domain), other_domain.associations.has(other)
+  require one_domain.place.file != other_domain.place.file or one.line != other.line
+  require one.service == other.service
+  claim one_domain.level != other_domain.level
+  claim if one.inside == other_domain.name { one_domain.level < other_domain.level }
 }

@@ -9,24 +9,54 @@ import ./rules
 // `domains` come from the files that parsed. `problems` are in order of file and line.
 pub data Report { domains: List<Domain>, problems: List<Problem> }
 
+// The domain in a file that could be read and parsed.
+spec fn domain_in(file: File) -> Domain? {
+  :bytes(contents) = file.contents else return none
+  :valid(domain) = parser.parse(file.name, contents) else return none
+  domain
+}
+
 pub fn validate(files: [File]) -> Report {
+  // Only the files that parse, as they are now, take part in the other checks.
+  claim result.domains == files.filter_map(file => domain_in(file))
+
+  // The report is clean exactly when every file was read and parsed, and no rule is broken.
+  claim result.is_clean()
+    == (files.all(file => domain_in(file) is not none) and rules.are_kept(result.domains))
+
   var domains = List<Domain>(), problems = List<Problem>()
-  for file in files {
-    match file.contents {
-      :unreadable(reason) =>
-        problems.push(Problem { file: file.name, line: none, cause: :unreadable(reason) })
-      :bytes(contents) => match parser.parse(file.name, contents) {
-        :valid(domain) => domains.push(domain)
-        :invalid(bad_lines) => for bad in bad_lines {
-          problems.push(Problem { file: file.name, line: bad.line, cause: :syntax(bad.error) })
-        }
-      }
+  for at, file in files {
+    invariant problems.is_empty() == files[..at].all(done => domain_in(done) is not none)
+
+    match load(file) {
+      :domain(domain) => domains.push(domain)
+      :rejected(reasons) => problems.extend(reasons)
     }
   }
 
   problems.append(rules.check(domains))
   problems.sort_by(problem => (problem.file[..], problem.line else 0))
   Report { domains, problems }
+}
+
+type Loaded = domain(Domain) | rejected(List<Problem>)
+
+fn load(file: File) -> Loaded {
+  claim match result {
+    :domain(domain) => domain_in(file) == domain
+    :rejected(reasons) => domain_in(file) is none and not reasons.is_empty()
+  }
+
+  match file.contents {
+    :unreadable(reason) =>
+      :rejected([Problem { file: file.name, line: none, cause: :unreadable(reason) }])
+    :bytes(contents) => match parser.parse(file.name, contents) {
+      :valid(domain) => :domain(domain)
+      :invalid(bad_lines) => :rejected(bad_lines.map(bad => {
+        Problem { file: file.name, line: bad.line, cause: :syntax(bad.error) }
+      }))
+    }
+  }
 }
 
 pub fn Report.is_clean(self) -> Bool { @problems.is_empty() }
