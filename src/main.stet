@@ -1,6 +1,6 @@
-// mawatch FOLDER
+// mawatch [--once] FOLDER
 //
-// Validates the maintenance domain files in a folder.
+// Validates the maintenance domain files in a folder, and again whenever they change.
 must only panic explicitly
 
 import cli
@@ -8,9 +8,13 @@ import io
 import logging
 import ./folder { File }
 import ./report
+import ./watcher
 
-// Validates a folder of maintenance domain files.
-data Options { folder: cli.File }
+// Validates a folder of maintenance domain files, and again whenever one changes.
+data Options {
+  folder: cli.File,
+  once: Bool,  // validate once, and exit with 1 if there are errors
+}
 
 Options is cli.Cli { folder as "FOLDER" }
 
@@ -29,7 +33,12 @@ fn run_pass(files: [File]) -> Bool {
 fn run(options: Options) -> u8 {
   top = options.folder.path()
   _ = io.Folder.open_to_read(top)  // A mistyped name is refused at once.
-  if run_pass(folder.read(top)) { 0 } else { 1 }
+  if options.once {
+    return if run_pass(folder.read(top)) { 0 } else { 1 }
+  }
+
+  watcher.run(top, files => { _ = run_pass(files) })
+  0
 }
 
 fn main() -> u8 {

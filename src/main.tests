@@ -1,6 +1,9 @@
 // These tests run the real main on a simulated machine.
 import file_details
-import server/scenarios { CommandResult, main_host, run_command, start_command, write_file }
+import io
+import server/scenarios {
+  CommandResult, HostProcess, main_host, remove_file, run_command, start_command, wait, write_file,
+}
 
 const provider = """
   domain provider level 4
@@ -26,7 +29,12 @@ fn with_folder(scene: fn()) {
   scenarios.run(main, autostart: false, files: files, scene)
 }
 
-fn check_once() -> CommandResult { run_command("net") }
+// Makes file calls on the simulated machine, as another program there would.
+fn as_operator(work: fn() fails io.Error) {
+  main_host().run_function(() => work() catch e { panic("the operator's change failed: {e}") })
+}
+
+fn check_once() -> CommandResult { run_command("--once net") }
 
 test "a clean folder gets a summary, and the pass is logged" with scenarios {
   with_folder(() => {
@@ -84,14 +92,10 @@ test "a file or a subfolder that can't be read is an error, and so is a link" wi
   with_folder(() => {
     write_file("net/secret.domain", "domain secret level 1")
     write_file("net/private/a.domain", "domain private level 1")
-    main_host().run_function(() => {
-      {
-        file_details.chmod("net/secret.domain", 0)
-        file_details.chmod("net/private", 0)
-        file_details.make_symlink("operators", "net/more")
-      } catch e {
-        panic("the setup failed: {e}")
-      }
+    as_operator(() => {
+      file_details.chmod("net/secret.domain", 0)
+      file_details.chmod("net/private", 0)
+      file_details.make_symlink("operators", "net/more")
     })
 
     expect check_once().stdout == """
@@ -125,5 +129,73 @@ test "a report that can't be printed ends the program" with scenarios {
     process = start_command("net")
     process.close_output()
     expect process.wait_for_exit(1m) == 2
+  })
+}
+
+fn start_watching() -> HostProcess {
+  process = start_command("net")
+  wait(1s)
+  process
+}
+
+// Returns what the watcher prints during a change, and in the second after it.
+fn printed_after(process: HostProcess, change: fn()) -> Text {
+  before = process.stdout().size
+  change()
+  wait(1s)
+  copy process.stdout()[before..]
+}
+
+const provider_is_gone = "operators/east.domain:2: no file that parses has a domain provider that monitors service vlan-100"
+
+test "each change gets one report and one log line, and a quiet folder gets none" with scenarios {
+  with_folder(() => {
+    process = start_watching()
+    expect process.stdout() == clean
+    expect printed_after(process, () => remove_file("net/provider.domain"))
+      == "{provider_is_gone}\nnot clean: 1 error\n"
+    expect printed_after(process, () => write_file("net/new/deep/p.domain", provider)) == clean
+    expect printed_after(process, () => write_file("net/README", "hello")) == clean
+    expect printed_after(process, () => wait(1m)) == ""
+    expect process.stderr().lines() == [
+      "info: validated files=2 errors=0",
+      "warn: validated files=1 errors=1",
+      "info: validated files=2 errors=0",
+      "info: validated files=2 errors=0",
+    ]
+  })
+}
+
+test "what a broken file said earlier doesn't help another to pass" with scenarios {
+  with_folder(() => {
+    process = start_watching()
+    expect printed_after(process, () => write_file("net/provider.domain", "{provider}\nendpoint"))
+      == "{provider_is_gone}\nprovider.domain:5: expected `endpoint ID`\nnot clean: 2 errors\n"
+    expect printed_after(process, () => write_file("net/provider.domain", provider)) == clean
+  })
+}
+
+test "a batch of changes gets one report, with none of its passing errors" with scenarios {
+  with_folder(() => {
+    expect printed_after(start_watching(), () => {
+      remove_file("net/provider.domain")
+      wait(50ms)
+      write_file("net/provider.domain", "domain prov")
+      wait(50ms)
+      write_file("net/provider.domain", provider)
+    }) == clean
+  })
+}
+
+test "changes that never pause don't hold back the report for long" with scenarios {
+  with_folder(() => {
+    process = start_watching()
+    remove_file("net/provider.domain")
+    for count in 0..60 {
+      write_file("net/busy", "{count}")
+      wait(50ms)
+    }
+
+    expect process.stdout() == "{clean}{provider_is_gone}\nnot clean: 1 error\n"
   })
 }
