@@ -199,3 +199,57 @@ test "changes that never pause don't hold back the report for long" with scenari
     expect process.stdout() == "{clean}{provider_is_gone}\nnot clean: 1 error\n"
   })
 }
+
+test "a folder that's removed is an error until it comes back, and is then watched" with scenarios {
+  with_folder(() => {
+    process = start_watching()
+    expect printed_after(process, () => as_operator(() => io.remove_tree("net")))
+      == ".: can't be read: no such file or folder\nnot clean: 1 error\n"
+    expect printed_after(process, () => wait(1m)) == ""
+    expect printed_after(process, () => {
+      write_file("net/operators/east.domain", east)
+      wait(5s)
+    }) == "{provider_is_gone}\nnot clean: 1 error\n"
+
+    expect printed_after(process, () => write_file("net/provider.domain", provider)) == clean
+  })
+}
+
+test "a folder that takes the old one's place is validated, and then watched" with scenarios {
+  with_folder(() => {
+    process = start_watching()
+    write_file("next/operators/east.domain", east)
+    expect printed_after(process, () => as_operator(() => {
+      io.rename("net", "old")
+      io.rename("next", "net")
+    })) == "{provider_is_gone}\nnot clean: 1 error\n"
+
+    expect printed_after(process, () => write_file("net/provider.domain", provider)) == clean
+  })
+}
+
+test "when the system has no watches left, it warns and still notices a change" with scenarios {
+  with_folder(() => {
+    main_host().edit_disk(disk => { disk.max_watches = 0 })
+    process = start_watching()
+    expect process.stdout() == clean and process.stderr().contains("can't watch the folder")
+    expect printed_after(process, () => {
+      remove_file("net/provider.domain")
+      wait(5s)
+    }) == "{provider_is_gone}\nnot clean: 1 error\n"
+  })
+}
+
+test "a read that failed is tried again, though nothing has changed" with scenarios {
+  with_folder(() => {
+    main_host().edit_disk(disk => { disk.denied = ["net/provider.domain"] })
+    process = start_watching()
+
+    // The fake refuses even to look the file up, which fails the listing of its folder.
+    expect process.stdout() == ".: can't be read: access is denied\nnot clean: 1 error\n"
+    expect printed_after(process, () => {
+      main_host().edit_disk(disk => { disk.denied = [] })
+      wait(5s)
+    }) == clean
+  })
+}
