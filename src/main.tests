@@ -1,9 +1,12 @@
 // These tests run the real main on a simulated machine.
 import file_details
 import io
+import sim
+import tasks
 import server/scenarios {
   CommandResult, HostProcess, main_host, remove_file, run_command, start_command, wait, write_file,
 }
+import ./model
 
 const provider = """
   domain provider level 4
@@ -251,5 +254,86 @@ test "a read that failed is tried again, though nothing has changed" with scenar
       main_host().edit_disk(disk => { disk.denied = [] })
       wait(5s)
     }) == clean
+  })
+}
+
+table Slot | path: Str {
+  first    | "a.domain"
+  second   | "b.domain"
+  nested   | "sub/c.domain"
+}
+
+type Edit = write(Slot, model.Draft) | remove(Slot) | rename(Slot, Slot) | remove_subfolder
+
+// The pauses are around the time at which the watcher reads, so an edit often lands in a pass.
+type Pause = Int where 0 <= it <= 130
+type Batch = List<(Edit, Pause)> where it.size <= 4
+type Batches = List<Batch> where it.size <= 4
+
+// Makes an edit both on the disk and in the model.
+fn apply(change: Edit, edit drafts: Map<Text, model.Draft>) {
+  match change {
+    :write(slot, draft) => {
+      write_file("net/{slot.path}", draft.text())
+      drafts[slot.path] = draft
+    }
+    :remove(slot) => if drafts.swap_remove(slot.path) is not none { remove_file("net/{slot.path}") }
+    :rename(source, target) => if drafts.swap_remove(source.path) is some(draft) {
+      as_operator(() => {
+        io.make_folders("net/sub")
+        io.Folder.open_to_edit("net").rename(source.path, target.path)
+      })
+
+      drafts[target.path] = draft
+    }
+    :remove_subfolder => {
+      as_operator(() => io.remove_tree("net/sub"))
+      drafts.swap_remove(Slot.nested.path)
+    }
+  }
+}
+
+test "after any batch, the errors are those of the folder as it stands" (batches: Batches)
+    with scenarios {
+  scenarios.run(main, autostart: false, files: [("net/README", "")], () => {
+    process = start_watching()
+    var drafts = Map<Text, model.Draft>()
+    for batch in batches {
+      for (change, pause) in batch {
+        apply(change, edit drafts)
+        wait(Duration.from_ms(pause))
+      }
+
+      wait(1s)  // This is too short for a recheck to make up for a change that was missed.
+      expect model.ends_with_report_on(process.stdout(), drafts)
+    }
+  })
+}
+
+test "no change is missed, at whatever moment of a pass it comes" with scenarios {
+  delay = Duration.from_ms(each(95..130))
+  with_folder(() => {
+    process = start_watching()
+    write_file("net/provider.domain", provider)
+    wait(delay)
+    remove_file("net/provider.domain")
+    wait(1s)
+    expect process.stdout().ends_with("{provider_is_gone}\nnot clean: 1 error\n")
+  })
+}
+
+test "operators who save at the same time all get into the report" with scenarios {
+  with_folder(() => {
+    process = start_watching()
+    simulate(only: [], () => {
+      sim.set_max_delay(5ms)  // Longer ones would hold the watcher up past the second below.
+      _ = tasks.map([1, 2, 3], number => {
+        _ = tasks.sleep(Duration.from_ms(Sim.below(250)))
+        write_file("net/team{number}/a.domain", "domain team{number} level 1")
+      })
+    })
+
+    wait(1s)
+    expect process.stdout().ends_with("clean: 5 domains, 3 associations, 2 services, 5 endpoints\n")
   })
 }

@@ -1,3 +1,5 @@
+import ./model
+
 // The lines of the report on these files, each of which is a name and its text.
 fn report_on(files: [(Str, Str)]) -> List<Text> {
   text = validate(files.map(((name, text)) => File { name, contents: :bytes(text.bytes) })).text()
@@ -63,4 +65,11 @@ test "the outer domain has to monitor the same service, in a file that parses" {
     == [missing, "not clean: 1 error"]
   expect report_on([inner, ("b", "domain provider level 4\nassociation gold service s\nendpoint")])
     == [missing, "b:3: expected `endpoint ID`", "not clean: 2 errors"]
+}
+
+test "the errors are exactly the model's" (drafts: List<model.Draft>) {
+  var folder_model = Map<Text, model.Draft>()
+  for at, draft in drafts { folder_model["{at.zero_pad(6)}.domain"] = draft }
+  files = folder_model.map((name, draft) => File { name, contents: :bytes(draft.text().bytes) })
+  expect model.ends_with_report_on(validate(files).text(), folder_model)
 }
