@@ -1,0 +1,37 @@
+#!/bin/sh
+# Runs the built program, $PROGRAM, on a large folder: 4,094 services, each nested through all eight
+# levels, and 100 associations that use every endpoint ID. It runs in an empty folder.
+set -eu
+
+mkdir net
+awk 'BEGIN {
+  for (service = 1; service <= 4094; service++) {
+    region = int(service / 8)
+    for (level = 0; level <= 7; level++) {
+      file = "net/r" region "-" level ".domain"
+      if (!(file in started)) { print "domain r" region "-" level " level " level > file }
+      started[file] = 1
+      inside = level < 7 ? " inside r" region "-" (level + 1) : ""
+      print "association a" service " service vlan-" service inside >> file
+      for (id = 1; id <= 4; id++) { print "endpoint " id >> file }
+      close(file)
+    }
+  }
+
+  print "domain wide level 3" > "net/wide.domain"
+  for (service = 1; service <= 100; service++) {
+    print "association w" service " service wide-" service > "net/wide.domain"
+    for (id = 1; id <= 8191; id++) { print "endpoint " id > "net/wide.domain" }
+  }
+}'
+
+timeout 60 "$PROGRAM" --once net > out
+echo 'clean: 4,097 domains, 32,852 associations, 4,194 services, 950,108 endpoints' | diff - out
+
+# Every endpoint of the wide domain but one in each association is now an error.
+sed -i 's/^endpoint .*/endpoint 1/' net/wide.domain
+code=0
+timeout 60 "$PROGRAM" --once net > out || code=$?
+test "$code" = 1
+test "$(wc -l < out)" = 819001
+test "$(tail -n 1 out)" = 'not clean: 819,000 errors'
