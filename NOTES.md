@@ -20,3 +20,23 @@
 5. Once the changes stop, the last report is exactly that of the folder as it now stands.
 6. A domain file that couldn't be read is an error, and is never passed over in silence.
 7. The watcher never changes the operators' files.
+
+## Other rules that a user would notice
+- A batch of changes ends after 100 ms without one. Changes that never pause still get a report
+  about every 2 seconds.
+- A change to any file starts a pass, even if the report stays the same, except in `.git`. A write
+  to a file that isn't a domain file counts only when it's closed, so the log may be in the folder.
+- A quiet folder is read again every 5 seconds, and reported only if it differs. That finds changes
+  which Linux doesn't tell of, such as those on a network disk. If the folder can't be watched, a
+  warning is logged and these reads carry on.
+- If the folder disappears while it's watched, that's an error on `.` until it comes back.
+- A symbolic link in the folder is an error whatever it leads to, unless its name begins with a dot.
+  The folder itself may be a link.
+- An error about a whole file or subfolder, such as one that can't be read, has no line.
+- A level outside 0 to 7 is a parse error. An endpoint ID that's out of range isn't, unless it's too
+  large for 64 bits. Numbers are decimal, and `01` is the same as `1`.
+- Lines that are out of place, such as an endpoint above every association, are reported only once
+  each line of the file can be read.
+- A repeat is blamed on the later use, in order of path and then line, and names the first.
+- An empty folder is clean, and so is a domain with no associations or an association with no
+  endpoints. An empty domain file is a parse error.
