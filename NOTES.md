@@ -35,6 +35,8 @@
 - An error about a whole file or subfolder, such as one that can't be read, has no line.
 - A level outside 0 to 7 is a parse error. An endpoint ID that's out of range isn't, unless it's too
   large for 64 bits. Numbers are decimal, and `01` is the same as `1`.
+- A line ends with LF or CR LF. A CR between two words is a parse error, even in a comment, since an
+  editor may show it as a line break.
 - Lines that are out of place, such as an endpoint above every association, are reported only once
   each line of the file can be read.
 - A repeat is blamed on the later use, in order of path and then line, and names the first.

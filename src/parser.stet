@@ -4,6 +4,7 @@ must only panic explicitly
 import ./domains { Association, Domain, Endpoint, Level, Place }
 
 pub table SyntaxError     | message: Str {
+  bare_carriage_return    | "a line must end with LF or CR LF, and not with CR alone"
   not_ascii               | "only a comment may have characters other than printable ASCII"
   unknown_keyword         | "expected `domain`, `association` or `endpoint`"
   bad_domain              | "expected `domain NAME level LEVEL`"
@@ -48,6 +49,9 @@ pub fn parse(file: Str, contents: [u8]) -> Parsed {
 
 // Returns none for a line that's blank or only a comment.
 fn parse_line(line: Int, text: [u8]) -> Statement? {
+  // An editor may show a CR as a line break. A comment would then hide the lines that follow it.
+  if text.trim().has('\r') { fail SyntaxError.bare_carriage_return }
+
   match words_before_comment(text) {
     [] => none
     ["domain", name, "level", level] => :domain(name, parse_level(level))

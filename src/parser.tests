@@ -34,6 +34,13 @@ test "tabs, CR LF, a byte-order mark and a comment in Latin-1 change nothing" {
     == parse("a.domain", sample)
 }
 
+test "a comment can't hide the lines of a file that ends them with CR alone" {
+  expect errors_in("domain a level 1  # ours\rassociation gold service s\r  endpoint 0\r")
+    == [(1, :bare_carriage_return)]
+  expect errors_in("domain a level 1\nassociation gold service s\n# spare\rendpoint 0\n")
+    == [(3, :bare_carriage_return)]
+}
+
 test errors_in {
   "domain a level 0"                   => []
   "domain a level 7"                   => []
