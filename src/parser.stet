@@ -2,6 +2,7 @@
 must only panic explicitly
 
 import ./domains { Association, Domain, Endpoint, Level, Place }
+import ./grammar { Meaning }
 
 pub table SyntaxError     | message: Str {
   bare_carriage_return    | "a line must end with LF or CR LF, and not with CR alone"
@@ -23,7 +24,18 @@ pub data BadLine { line: Int, error: SyntaxError }
 pub type Parsed = valid(Domain) | invalid(List<BadLine>)
 
 // What one line says.
-type Statement = domain(name: Text, level: Level) | association(Association) | endpoint(Endpoint)
+type Statement =
+  | domain(name: Text, level: Level)
+  | association(name: Text, service: Text, inside: Text?)
+  | endpoint(id: Int)
+
+spec fn Statement.meaning(self) -> Meaning {
+  match self {
+    :domain(name, level) => :domain(name, level)
+    :association(name, service, inside) => :association(name, service, inside)
+    :endpoint(id) => :endpoint(id)
+  }
+}
 
 const byte_order_mark: [u8] = [0xef, 0xbb, 0xbf]
 
@@ -34,7 +46,7 @@ pub fn parse(file: Str, contents: [u8]) -> Parsed {
   var statements = List<(Int, Statement)>(), bad_lines = List<BadLine>()
   for index, text in (contents.strip_prefix(byte_order_mark) else contents).split('\n').list() {
     line = index + 1
-    statement = parse_line(line, text) catch error {
+    statement = parse_line(text) catch error {
       bad_lines.push(BadLine { line, error })
       continue
     }
@@ -48,7 +60,12 @@ pub fn parse(file: Str, contents: [u8]) -> Parsed {
 }
 
 // Returns none for a line that's blank or only a comment.
-fn parse_line(line: Int, text: [u8]) -> Statement? {
+fn parse_line(text: [u8]) -> Statement? {
+  claim if fails error { grammar.meaning_of(text) == :bad(error) }
+  claim if succeeds {
+    grammar.meaning_of(text) == if result is some(statement) { statement.meaning() } else { :blank }
+  }
+
   // An editor may show a CR as a line break. A comment would then hide the lines that follow it.
   if text.trim().has('\r') { fail SyntaxError.bare_carriage_return }
 
@@ -56,12 +73,10 @@ fn parse_line(line: Int, text: [u8]) -> Statement? {
     [] => none
     ["domain", name, "level", level] => :domain(name, parse_level(level))
     ["domain", ..] => fail SyntaxError.bad_domain
-    ["association", name, "service", service] => :association(Association { line, name, service })
-    ["association", name, "service", service, "inside", outer] =>
-      :association(Association { line, name, service, inside: outer })
+    ["association", name, "service", service] => :association(name, service, none)
+    ["association", name, "service", service, "inside", outer] => :association(name, service, outer)
     ["association", ..] => fail SyntaxError.bad_association
-    ["endpoint", id] =>
-      :endpoint(Endpoint { line, id: id.to_int() else fail SyntaxError.bad_endpoint_id })
+    ["endpoint", id] => :endpoint(id.to_int() else fail SyntaxError.bad_endpoint_id)
     ["endpoint", ..] => fail SyntaxError.bad_endpoint
     else => fail SyntaxError.unknown_keyword
   }
@@ -70,6 +85,9 @@ fn parse_line(line: Int, text: [u8]) -> Statement? {
 // Words are printable ASCII, so that an invisible character can't split one service into two that
 // look alike, and so that any name is safe to print.
 fn words_before_comment(text: [u8]) -> List<Text> {
+  claim succeeds == grammar.are_printable(grammar.words_in(text))
+  claim if succeeds { result == grammar.words_in(text) } else { fails :not_ascii }
+
   var words = List<Text>()
   for word in text.words() {
     if word.starts_with("#") { break }
@@ -94,9 +112,10 @@ fn assemble(file: Str, statements: [(Int, Statement)]) -> Parsed {
   for (line, statement) in statements[1..] {
     match statement {
       :domain(_, _) => bad_lines.push(BadLine { line, error: :second_domain })
-      :association(association) => associations.push(association)
-      :endpoint(endpoint) => if edit associations.last() is some(parent) {
-        parent.endpoints.push(endpoint)
+      :association(called, service, inside) =>
+        associations.push(Association { line, name: called, service, inside })
+      :endpoint(id) => if edit associations.last() is some(parent) {
+        parent.endpoints.push(Endpoint { line, id })
       } else {
         bad_lines.push(BadLine { line, error: :endpoint_without_parent })
       }
