@@ -1,5 +1,6 @@
 // The format of a domain file, as README.md describes it. The parser is proved to follow this. None
 // of it runs, and it shares no function with the parser.
+import ./domains { Association, Domain }
 import ./parser { SyntaxError }
 
 // What one line says.
@@ -9,6 +10,67 @@ pub spec type Meaning =
   | association(name: [u8], service: [u8], inside: [u8]?)
   | endpoint(id: Int)
   | bad(SyntaxError)
+
+pub spec data Line { number: Int, meaning: Meaning }
+
+// The lines of a file that aren't blank, in order.
+pub spec fn lines_in(contents: [u8]) -> [Line] {
+  has_byte_order_mark = contents.starts_with([0xef, 0xbb, 0xbf])
+  numbered((if has_byte_order_mark { contents[3..] } else { contents }).parts('\n'))
+}
+
+pub spec fn numbered(texts: [[u8]]) -> [Line] {
+  last = texts.last() else return []
+  line = Line { number: texts.size, meaning: meaning_of(last) }
+  numbered(texts[..texts.size - 1]) + if line.meaning is :blank { [] } else { [line] }
+}
+
+// The lines that it takes to write a domain. Each association is followed by its own endpoints.
+pub spec fn lines_of(domain: Domain) -> [Line] {
+  [Line { number: domain.place.line, meaning: :domain(domain.name, domain.level) }]
+    + domain.associations.flat_map(association => lines_of_association(association))
+}
+
+pub spec fn lines_of_association(association: Association) -> [Line] {
+  Association { line, name, service, inside, endpoints } = association
+  [Line { number: line, meaning: :association(name, service, inside) }]
+    + endpoints.map(endpoint => Line { number: endpoint.line, meaning: :endpoint(endpoint.id) })
+}
+
+pub spec data Mistake { line: Int, error: SyntaxError }
+
+// A file's parse errors, in order. Lines are out of place only once all of them can be read.
+pub spec fn mistakes_in(contents: [u8]) -> [Mistake] {
+  lines = lines_in(contents)
+  if unreadable(lines).is_empty() { out_of_place(lines) } else { unreadable(lines) }
+}
+
+pub spec fn unreadable(lines: [Line]) -> [Mistake] {
+  lines.filter_map(line => {
+    if line.meaning is :bad(error) { Mistake { line: line.number, error } } else { none }
+  })
+}
+
+pub spec fn out_of_place(lines: [Line]) -> [Mistake] {
+  last = lines.last() else return [Mistake { line: 1, error: :no_domain }]
+  if lines[0].meaning is not :domain(_, _) {
+    return [Mistake { line: lines[0].number, error: :no_domain }]
+  }
+
+  above = lines[..lines.size - 1]
+  if above.is_empty() { return [] }
+  out_of_place(above) + match last.meaning {
+    :domain(_, _) => [Mistake { line: last.number, error: :second_domain }]
+    :endpoint(_) if not has_association(above) => [
+      Mistake { line: last.number, error: :endpoint_without_parent },
+    ]
+    else => []
+  }
+}
+
+pub spec fn has_association(lines: [Line]) -> Bool {
+  any line in lines { line.meaning is :association(_, _, _) }
+}
 
 // The words of a line, up to the first that begins a comment.
 pub spec fn words_in(line: [u8]) -> [[u8]] {

@@ -2,7 +2,7 @@
 must only panic explicitly
 
 import ./domains { Association, Domain, Endpoint, Level, Place }
-import ./grammar { Meaning }
+import ./grammar { Line, Meaning, Mistake }
 
 pub table SyntaxError     | message: Str {
   bare_carriage_return    | "a line must end with LF or CR LF, and not with CR alone"
@@ -37,14 +37,36 @@ spec fn Statement.meaning(self) -> Meaning {
   }
 }
 
+spec fn as_lines(statements: [(Int, Statement)]) -> [Line] {
+  statements.map(((number, statement)) => Line { number, meaning: statement.meaning() })
+}
+
+pub spec fn as_mistakes(bad_lines: [BadLine]) -> [Mistake] {
+  bad_lines.map(bad => Mistake { line: bad.line, error: bad.error })
+}
+
 const byte_order_mark: [u8] = [0xef, 0xbb, 0xbf]
 
 pub fn parse(file: Str, contents: [u8]) -> Parsed {
   // A file is never rejected without a reason.
   claim if result is :invalid(reasons) { not reasons.is_empty() }
 
+  // A file is rejected exactly when it has a parse error, and then gets all of them and no other.
+  claim (result is :valid(_)) == grammar.mistakes_in(contents).is_empty()
+  claim if result is :invalid(reasons) { as_mistakes(reasons) == grammar.mistakes_in(contents) }
+
+  // Writing the domain out again gives the file's own lines, with their numbers. So nothing is
+  // dropped, added, changed or put under the wrong parent.
+  claim if result is :valid(domain) {
+    domain.place.file == file and grammar.lines_of(domain) == grammar.lines_in(contents)
+  }
+
+  texts = (contents.strip_prefix(byte_order_mark) else contents).split('\n').list()
   var statements = List<(Int, Statement)>(), bad_lines = List<BadLine>()
-  for index, text in (contents.strip_prefix(byte_order_mark) else contents).split('\n').list() {
+  for index, text in texts {
+    invariant as_mistakes(bad_lines) == grammar.unreadable(grammar.numbered(texts[..index]))
+    invariant if bad_lines.is_empty() { as_lines(statements) == grammar.numbered(texts[..index]) }
+
     line = index + 1
     statement = parse_line(text) catch error {
       bad_lines.push(BadLine { line, error })
@@ -105,11 +127,25 @@ fn parse_level(word: Str) -> Level {
 
 // Puts each endpoint in the association above it, and the associations in the file's domain.
 fn assemble(file: Str, statements: [(Int, Statement)]) -> Parsed {
+  spec lines = as_lines(statements)
+  claim (result is :valid(_)) == grammar.out_of_place(lines).is_empty()
+  claim if result is :invalid(reasons) { as_mistakes(reasons) == grammar.out_of_place(lines) }
+  claim if result is :valid(domain) {
+    domain.place.file == file and grammar.lines_of(domain) == lines
+  }
+
   [(first_line, :domain(name, level)), ..] = statements
     else return :invalid([BadLine { line: statements.first()?.0 else 1, error: :no_domain }])
 
   var associations = List<Association>(), bad_lines = List<BadLine>()
-  for (line, statement) in statements[1..] {
+  for at in 1..statements.size {
+    invariant as_mistakes(bad_lines) == grammar.out_of_place(lines[..at])
+    invariant associations.is_empty() == not grammar.has_association(lines[..at])
+    invariant if bad_lines.is_empty() {
+      associations.flat_map(each => grammar.lines_of_association(each)) == lines[1..at]
+    }
+
+    (line, statement) = statements[at]
     match statement {
       :domain(_, _) => bad_lines.push(BadLine { line, error: :second_domain })
       :association(called, service, inside) =>
