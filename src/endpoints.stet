@@ -14,9 +14,23 @@ pub spec fn are_valid(endpoints: [Endpoint]) -> Bool {
   every at in 0..endpoints.size { is_valid_at(endpoints, at) }
 }
 
+// The problem is at one of these endpoints, and what it says about that one is true.
+pub spec fn is_error(problem: Problem, file: Str, endpoints: [Endpoint]) -> Bool {
+  any at, endpoint in endpoints {
+    problem.is_at(file, endpoint.line) and match problem.cause {
+      :id_out_of_range(id) => id == endpoint.id and (id < 1 or id > 8191)
+      :repeated_id(id, first_line) => id == endpoint.id
+        and endpoints[..at].first_where(above => above.id == id) is some(first)
+        and first.line == first_line
+      else => false
+    }
+  }
+}
+
 // Checks the endpoints of one association.
 pub fn check(file: Str, endpoints: [Endpoint]) -> List<Problem> {
   claim result.is_empty() == are_valid(endpoints)
+  claim every problem: Problem { result.has(problem) == is_error(problem, file, endpoints) }
 
   // Every endpoint that's at fault is reported on its own line, and nothing else is.
   claim every at in 0..endpoints.size {

@@ -10,8 +10,18 @@ pub spec fn domains_differ(domains: [Domain]) -> Bool {
   }
 }
 
+// The problem is at a domain whose name an earlier one has, and points to the first of those.
+pub spec fn is_domain_error(problem: Problem, domains: [Domain]) -> Bool {
+  any at, domain in domains {
+    problem.is_at(domain.place.file, domain.place.line)
+      and domains[..at].first_where(earlier => earlier.name == domain.name) is some(first)
+      and problem.cause == :repeated_domain(domain.name, first.place)
+  }
+}
+
 pub fn check_domains(domains: [Domain]) -> List<Problem> {
   claim result.is_empty() == domains_differ(domains)
+  claim every problem: Problem { result.has(problem) == is_domain_error(problem, domains) }
 
   repeats.find(domains.map(domain => domain.name)).map(repeat => {
     first = domains[repeat.first]
@@ -28,8 +38,19 @@ pub spec fn associations_differ(domain: Domain) -> Bool {
   }
 }
 
+// The problem is at an association whose name one above it has, and points to the first of those.
+pub spec fn is_association_error(problem: Problem, domain: Domain) -> Bool {
+  any at, association in domain.associations {
+    problem.is_at(domain.place.file, association.line)
+      and domain.associations[..at].first_where(above => above.name == association.name)
+        is some(first)
+      and problem.cause == :repeated_association(association.name, first.line)
+  }
+}
+
 pub fn check_associations(domain: Domain) -> List<Problem> {
   claim result.is_empty() == associations_differ(domain)
+  claim every problem: Problem { result.has(problem) == is_association_error(problem, domain) }
 
   repeats.find(domain.associations.map(association => association.name)).map(repeat => {
     first = domain.associations[repeat.first]

@@ -7,6 +7,8 @@ import ./parser { SyntaxError }
 // `line` is none for an error about a whole file or folder.
 pub data Problem { file: Text, line: Int?, cause: Cause }
 
+pub spec fn Problem.is_at(self, file: Str, line: Int) -> Bool { @file == file and @line == line }
+
 pub type Cause =
   | unreadable(FsError)
   | syntax(SyntaxError)

@@ -9,6 +9,11 @@ pub fn find<K: Key + Copy>(keys: [K]) -> List<Repeat> {
     repeat.first < repeat.again < keys.size and keys[repeat.first] == keys[repeat.again]
   }
 
+  // It points to the first use of its key.
+  claim every repeat in result {
+    every earlier in 0..repeat.first { keys[earlier] != keys[repeat.first] }
+  }
+
   // None is missed.
   claim every later in 0..keys.size {
     every earlier in 0..later {
@@ -18,6 +23,10 @@ pub fn find<K: Key + Copy>(keys: [K]) -> List<Repeat> {
 
   var first_seen = Map<K, Size>(), repeats = List<Repeat>()
   for at, key in keys {
+    invariant every seen, first in first_seen {
+      first < at and keys[first] == seen and every earlier in 0..first { keys[earlier] != seen }
+    }
+
     if first_seen.get(key) is some(first) {
       repeats.push(Repeat { first, again: at })
     } else {
