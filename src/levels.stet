@@ -18,8 +18,15 @@ fn layer_of(domain: Domain, association: Association) -> Layer {
   }
 }
 
+// The claims have their own copy of `layer_of`, so that a slip in it can't change them too.
+spec fn as_layer(domain: Domain, association: Association) -> Layer {
+  Association { line, service, inside, .. } = association
+  place = Place { file: domain.place.file, line }
+  Layer { place, domain: domain.name, level: domain.level, service, inside }
+}
+
 spec fn layers_of(domains: [Domain]) -> [Layer] {
-  domains.flat_map(domain => domain.associations.map(each => layer_of(domain, each)))
+  domains.flat_map(domain => domain.associations.map(each => as_layer(domain, each)))
 }
 
 pub spec fn increase_strictly(domains: [Domain]) -> Bool {
@@ -27,8 +34,14 @@ pub spec fn increase_strictly(domains: [Domain]) -> Bool {
     and every inner in layers_of(domains) { is_nested_properly(inner, layers_of(domains)) }
 }
 
+// The problem is at an association that breaks the rule, and what it says about that one is true.
+pub spec fn is_error(problem: Problem, domains: [Domain]) -> Bool {
+  is_tie_error(problem, layers_of(domains)) or is_nesting_error(problem, layers_of(domains))
+}
+
 pub fn check(domains: [Domain]) -> List<Problem> {
   claim result.is_empty() == increase_strictly(domains)
+  claim every problem: Problem { result.has(problem) == is_error(problem, domains) }
 
   layers = domains.flat_map(domain => domain.associations.map(each => layer_of(domain, each)))
   check_ties(layers) + check_nesting(layers)
@@ -43,8 +56,22 @@ spec fn have_no_ties(layers: [Layer]) -> Bool {
   }
 }
 
+// A tie is blamed on the later association, and points to the first at that level.
+spec fn is_tie_error(problem: Problem, layers: [Layer]) -> Bool {
+  any at, layer in layers {
+    problem.is_at(layer.place.file, layer.place.line)
+      and layers[..at].first_where(earlier => are_tied(earlier, layer)) is some(first)
+      and problem.cause == :shared_level(layer.service, layer.level, first.place)
+  }
+}
+
+spec fn are_tied(one: Layer, other: Layer) -> Bool {
+  one.service == other.service and one.level == other.level
+}
+
 fn check_ties(layers: [Layer]) -> List<Problem> {
   claim result.is_empty() == have_no_ties(layers)
+  claim every problem: Problem { result.has(problem) == is_tie_error(problem, layers) }
 
   repeats.find(layers.map(layer => (layer.service, layer.level))).map(repeat => {
     Layer { place, service, level, .. } = layers[repeat.again]
@@ -65,8 +92,41 @@ spec fn is_nested_properly(inner: Layer, layers: [Layer]) -> Bool {
     }
 }
 
+// The first association with the lowest level, of those that this domain has on this service.
+spec fn lowest_of(layers: [Layer], domain: Text, service: Text) -> Layer? {
+  claim if result is some(kept) {
+    layers.has(kept) and kept.domain == domain and kept.service == service
+  }
+
+  claim every layer in layers {
+    if layer.domain == domain and layer.service == service {
+      result is some(kept) and kept.level <= layer.level
+    }
+  }
+
+  last = layers.last() else return none
+  earlier = lowest_of(layers[..layers.size - 1], domain, service)
+  if last.domain != domain or last.service != service { return earlier }
+  if earlier is some(kept) and kept.level <= last.level { kept } else { last }
+}
+
+// Wrong nesting is blamed on the association that says `inside`.
+spec fn is_nesting_error(problem: Problem, layers: [Layer]) -> Bool {
+  any inner in layers {
+    problem.is_at(inner.place.file, inner.place.line)
+      and inner.inside is some(outer_domain)
+      and if lowest_of(layers, outer_domain, inner.service) is some(outer) {
+        inner.level >= outer.level
+          and problem.cause == :level_not_below(inner.level, outer.level, outer.place)
+      } else {
+        problem.cause == :no_outer(outer_domain, inner.service)
+      }
+  }
+}
+
 fn check_nesting(layers: [Layer]) -> List<Problem> {
   claim result.is_empty() == every inner in layers { is_nested_properly(inner, layers) }
+  claim every problem: Problem { result.has(problem) == is_nesting_error(problem, layers) }
 
   outers = by_domain_and_service(layers)
   layers.filter_map(inner => {
@@ -89,8 +149,14 @@ fn by_domain_and_service(layers: [Layer]) -> Map<(Text, Text), Layer> {
     result.get((layer.domain, layer.service)) is some(kept) and kept.level <= layer.level
   }
 
+  claim every key: (Text, Text) { result.get(key) == lowest_of(layers, key.0, key.1) }
+
   var lowest = Map<(Text, Text), Layer>()
-  for layer in layers {
+  for at, layer in layers {
+    invariant every seen: (Text, Text) {
+      lowest.get(seen) == lowest_of(layers[..at], seen.0, seen.1)
+    }
+
     key = (layer.domain, layer.service)
     if lowest.get(key) is some(kept) and kept.level <= layer.level { continue }
     lowest[key] = layer
