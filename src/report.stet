@@ -2,6 +2,7 @@
 // earlier can't affect a report.
 import ./domains { Domain }
 import ./folder { File }
+import ./grammar
 import ./parser
 import ./problems { Problem }
 import ./rules
@@ -16,6 +17,25 @@ spec fn domain_in(file: File) -> Domain? {
   domain
 }
 
+// The problem says why this file couldn't be read, or is one of its parse errors.
+spec fn is_file_error(problem: Problem, file: File) -> Bool {
+  match file.contents {
+    :unreadable(reason) => problem
+      == Problem { file: file.name, line: none, cause: :unreadable(reason) }
+    :bytes(contents) => any mistake in grammar.mistakes_in(contents) {
+      problem.is_at(file.name, mistake.line) and problem.cause == :syntax(mistake.error)
+    }
+  }
+}
+
+spec fn is_error(problem: Problem, files: [File], domains: [Domain]) -> Bool {
+  files.any(file => is_file_error(problem, file)) or rules.is_error(problem, domains)
+}
+
+spec fn are_in_order(one: Problem, next: Problem) -> Bool {
+  one.file < next.file or (one.file == next.file and (one.line else 0) <= (next.line else 0))
+}
+
 pub fn validate(files: [File]) -> Report {
   // Only the files that parse, as they are now, take part in the other checks.
   claim result.domains == files.filter_map(file => domain_in(file))
@@ -24,9 +44,23 @@ pub fn validate(files: [File]) -> Report {
   claim result.is_clean()
     == (files.all(file => domain_in(file) is not none) and rules.are_kept(result.domains))
 
+  // It has every error of these files, and no other, in order of file and line.
+  claim every problem: Problem {
+    result.problems.has(problem) == is_error(problem, files, result.domains)
+  }
+
+  claim every later in 0..result.problems.size {
+    every earlier in 0..later {
+      are_in_order(result.problems[earlier], result.problems[later])
+    }
+  }
+
   var domains = List<Domain>(), problems = List<Problem>()
   for at, file in files {
     invariant problems.is_empty() == files[..at].all(done => domain_in(done) is not none)
+    invariant every problem: Problem {
+      problems.has(problem) == files[..at].any(done => is_file_error(problem, done))
+    }
 
     match load(file) {
       :domain(domain) => domains.push(domain)
@@ -45,6 +79,10 @@ fn load(file: File) -> Loaded {
   claim match result {
     :domain(domain) => domain_in(file) == domain
     :rejected(reasons) => domain_in(file) is none and not reasons.is_empty()
+  }
+
+  claim every problem: Problem {
+    is_file_error(problem, file) == (result is :rejected(reasons) and reasons.has(problem))
   }
 
   match file.contents {

@@ -11,8 +11,16 @@ pub spec fn are_kept(domains: [Domain]) -> Bool {
     and every domain in domains { are_kept_within(domain) }
 }
 
+// The problem is a true account of a broken rule, at the line that broke it.
+pub spec fn is_error(problem: Problem, domains: [Domain]) -> Bool {
+  names.is_domain_error(problem, domains)
+    or levels.is_error(problem, domains)
+    or any domain in domains { is_error_within(problem, domain) }
+}
+
 pub fn check(domains: [Domain]) -> List<Problem> {
   claim result.is_empty() == are_kept(domains)
+  claim every problem: Problem { result.has(problem) == is_error(problem, domains) }
 
   names.check_domains(domains)
     + levels.check(domains)
@@ -24,9 +32,16 @@ spec fn are_kept_within(domain: Domain) -> Bool {
     and every association in domain.associations { endpoints.are_valid(association.endpoints) }
 }
 
+spec fn is_error_within(problem: Problem, domain: Domain) -> Bool {
+  names.is_association_error(problem, domain) or any association in domain.associations {
+    endpoints.is_error(problem, domain.place.file, association.endpoints)
+  }
+}
+
 // Applies the rules that need only one file.
 fn check_within(domain: Domain) -> List<Problem> {
   claim result.is_empty() == are_kept_within(domain)
+  claim every problem: Problem { result.has(problem) == is_error_within(problem, domain) }
 
   names.check_associations(domain)
     + domain.associations.flat_map(each => endpoints.check(domain.place.file, each.endpoints))
