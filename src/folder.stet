@@ -6,6 +6,13 @@ import system { FsError }
 pub data File { name: Text, contents: Contents }
 pub type Contents = bytes(List<u8>) | unreadable(FsError)
 
+// No name appears twice, and they ascend.
+pub spec fn are_in_order(files: [File]) -> Bool {
+  every later in 0..files.size {
+    every earlier in 0..later { files[earlier].name < files[later].name }
+  }
+}
+
 // Returns the domain files below `top`, sorted by name. Whatever might hide one, such as a link or
 // a subfolder that can't be listed, is returned as unreadable, so that it's never passed over.
 pub fn read(top: Path) -> List<File> {

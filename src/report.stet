@@ -17,6 +17,10 @@ spec fn domain_in(file: File) -> Domain? {
   domain
 }
 
+spec fn parses(file: File) -> Bool {
+  file.contents is :bytes(contents) and grammar.mistakes_in(contents).is_empty()
+}
+
 // The problem says why this file couldn't be read, or is one of its parse errors.
 spec fn is_file_error(problem: Problem, file: File) -> Bool {
   match file.contents {
@@ -55,11 +59,24 @@ pub fn validate(files: [File]) -> Report {
     }
   }
 
+  // A file that doesn't parse gets all of its parse errors, and no other error.
+  claim every file in files {
+    if folder.are_in_order(files) and not parses(file) {
+      every problem: Problem {
+        (result.problems.has(problem) and problem.file == file.name) == is_file_error(problem, file)
+      }
+    }
+  }
+
   var domains = List<Domain>(), problems = List<Problem>()
   for at, file in files {
     invariant problems.is_empty() == files[..at].all(done => domain_in(done) is not none)
     invariant every problem: Problem {
       problems.has(problem) == files[..at].any(done => is_file_error(problem, done))
+    }
+
+    invariant every domain in domains {
+      files.any(source => parses(source) and source.name == domain.place.file)
     }
 
     match load(file) {
@@ -77,8 +94,8 @@ type Loaded = domain(Domain) | rejected(List<Problem>)
 
 fn load(file: File) -> Loaded {
   claim match result {
-    :domain(domain) => domain_in(file) == domain
-    :rejected(reasons) => domain_in(file) is none and not reasons.is_empty()
+    :domain(domain) => parses(file) and domain_in(file) == domain and domain.place.file == file.name
+    :rejected(reasons) => not parses(file) and domain_in(file) is none and not reasons.is_empty()
   }
 
   claim every problem: Problem {

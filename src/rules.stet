@@ -21,6 +21,9 @@ pub spec fn is_error(problem: Problem, domains: [Domain]) -> Bool {
 pub fn check(domains: [Domain]) -> List<Problem> {
   claim result.is_empty() == are_kept(domains)
   claim every problem: Problem { result.has(problem) == is_error(problem, domains) }
+  claim every problem in result {
+    any domain in domains { problem.file == domain.place.file }
+  }
 
   names.check_domains(domains)
     + levels.check(domains)
