@@ -21,3 +21,35 @@ pub data Association {
 // The ID is kept as it was written. One that's out of range breaks a rule, but the file still
 // parses, so its other mistakes are reported too.
 pub data Endpoint { line: Int, id: Int }
+
+// Each part of the domain is on a later line than the part before it, so a line stands for one
+// part.
+pub spec fn Domain.has_ascending_lines(self) -> Bool {
+  are_ascending_from(@place.line, @associations)
+}
+
+pub spec fn are_ascending_from(domain_line: Int, associations: [Association]) -> Bool {
+  every at, association in associations {
+    domain_line < association.line
+      and association.has_ascending_lines()
+      and every earlier in 0..at { associations[earlier].ends_above(association.line) }
+  }
+}
+
+pub spec fn Association.has_ascending_lines(self) -> Bool {
+  every at, endpoint in @endpoints {
+    @line < endpoint.line and every earlier in 0..at { @endpoints[earlier].line < endpoint.line }
+  }
+}
+
+pub spec fn Association.ends_above(self, line: Int) -> Bool {
+  @line < line and every endpoint in @endpoints { endpoint.line < line }
+}
+
+// The domains are in order of their files, and their parts are in order of line.
+pub spec fn are_in_order(domains: [Domain]) -> Bool {
+  every at, domain in domains {
+    domain.has_ascending_lines()
+      and every earlier in 0..at { domains[earlier].place.file < domain.place.file }
+  }
+}

@@ -45,6 +45,12 @@ pub spec fn as_mistakes(bad_lines: [BadLine]) -> [Mistake] {
   bad_lines.map(bad => Mistake { line: bad.line, error: bad.error })
 }
 
+spec fn are_ascending(statements: [(Int, Statement)]) -> Bool {
+  every later in 0..statements.size {
+    every earlier in 0..later { statements[earlier].0 < statements[later].0 }
+  }
+}
+
 const byte_order_mark: [u8] = [0xef, 0xbb, 0xbf]
 
 pub fn parse(file: Str, contents: [u8]) -> Parsed {
@@ -61,11 +67,14 @@ pub fn parse(file: Str, contents: [u8]) -> Parsed {
     domain.place.file == file and grammar.lines_of(domain) == grammar.lines_in(contents)
   }
 
+  claim if result is :valid(domain) { domain.has_ascending_lines() }
+
   texts = (contents.strip_prefix(byte_order_mark) else contents).split('\n').list()
   var statements = List<(Int, Statement)>(), bad_lines = List<BadLine>()
   for index, text in texts {
     invariant as_mistakes(bad_lines) == grammar.unreadable(grammar.numbered(texts[..index]))
     invariant if bad_lines.is_empty() { as_lines(statements) == grammar.numbered(texts[..index]) }
+    invariant are_ascending(statements) and statements.all(((number, _)) => number <= index)
 
     line = index + 1
     statement = parse_line(text) catch error {
@@ -134,6 +143,8 @@ fn assemble(file: Str, statements: [(Int, Statement)]) -> Parsed {
     domain.place.file == file and grammar.lines_of(domain) == lines
   }
 
+  claim if result is :valid(domain) and are_ascending(statements) { domain.has_ascending_lines() }
+
   [(first_line, :domain(name, level)), ..] = statements
     else return :invalid([BadLine { line: statements.first()?.0 else 1, error: :no_domain }])
 
@@ -143,6 +154,11 @@ fn assemble(file: Str, statements: [(Int, Statement)]) -> Parsed {
     invariant associations.is_empty() == not grammar.has_association(lines[..at])
     invariant if bad_lines.is_empty() {
       associations.flat_map(each => grammar.lines_of_association(each)) == lines[1..at]
+    }
+
+    invariant if are_ascending(statements) {
+      domains.are_ascending_from(first_line, associations)
+        and associations.all(each => each.ends_above(statements[at - 1].0 + 1))
     }
 
     (line, statement) = statements[at]

@@ -1,6 +1,6 @@
 // Validates a folder's files. It keeps nothing from one call to the next, so what a file said
 // earlier can't affect a report.
-import ./domains { Domain }
+import ./domains { Domain, are_in_order }
 import ./folder { File }
 import ./grammar
 import ./parser
@@ -36,13 +36,15 @@ spec fn is_error(problem: Problem, files: [File], domains: [Domain]) -> Bool {
   files.any(file => is_file_error(problem, file)) or rules.is_error(problem, domains)
 }
 
-spec fn are_in_order(one: Problem, next: Problem) -> Bool {
+spec fn may_precede(one: Problem, next: Problem) -> Bool {
   one.file < next.file or (one.file == next.file and (one.line else 0) <= (next.line else 0))
 }
 
 pub fn validate(files: [File]) -> Report {
   // Only the files that parse, as they are now, take part in the other checks.
   claim result.domains == files.filter_map(file => domain_in(file))
+
+  claim if folder.are_in_order(files) { are_in_order(result.domains) }
 
   // The report is clean exactly when every file was read and parsed, and no rule is broken.
   claim result.is_clean()
@@ -55,7 +57,7 @@ pub fn validate(files: [File]) -> Report {
 
   claim every later in 0..result.problems.size {
     every earlier in 0..later {
-      are_in_order(result.problems[earlier], result.problems[later])
+      may_precede(result.problems[earlier], result.problems[later])
     }
   }
 
@@ -76,8 +78,10 @@ pub fn validate(files: [File]) -> Report {
     }
 
     invariant every domain in domains {
-      files.any(source => parses(source) and source.name == domain.place.file)
+      files[..at].any(done => parses(done) and done.name == domain.place.file)
     }
+
+    invariant if folder.are_in_order(files) { are_in_order(domains) }
 
     match load(file) {
       :domain(domain) => domains.push(domain)
@@ -97,6 +101,8 @@ fn load(file: File) -> Loaded {
     :domain(domain) => parses(file) and domain_in(file) == domain and domain.place.file == file.name
     :rejected(reasons) => not parses(file) and domain_in(file) is none and not reasons.is_empty()
   }
+
+  claim if result is :domain(domain) { domain.has_ascending_lines() }
 
   claim every problem: Problem {
     is_file_error(problem, file) == (result is :rejected(reasons) and reasons.has(problem))
