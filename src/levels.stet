@@ -6,7 +6,7 @@ import ./problems { Cause, Problem }
 import ./repeats
 
 // An association, with what it takes from its domain.
-data Layer { place: Place, domain: Text, level: Level, service: Text, inside: Text? }
+pub data Layer { place: Place, domain: Text, level: Level, service: Text, inside: Text? }
 
 fn layer_of(domain: Domain, association: Association) -> Layer {
   Layer {
@@ -19,13 +19,13 @@ fn layer_of(domain: Domain, association: Association) -> Layer {
 }
 
 // The claims have their own copy of `layer_of`, so that a slip in it can't change them too.
-spec fn as_layer(domain: Domain, association: Association) -> Layer {
+pub spec fn as_layer(domain: Domain, association: Association) -> Layer {
   Association { line, service, inside, .. } = association
   place = Place { file: domain.place.file, line }
   Layer { place, domain: domain.name, level: domain.level, service, inside }
 }
 
-spec fn layers_of(domains: [Domain]) -> [Layer] {
+pub spec fn layers_of(domains: [Domain]) -> [Layer] {
   domains.flat_map(domain => domain.associations.map(each => as_layer(domain, each)))
 }
 
@@ -57,7 +57,7 @@ spec fn have_no_ties(layers: [Layer]) -> Bool {
 }
 
 // A tie is blamed on the later association, and points to the first at that level.
-spec fn is_tie_error(problem: Problem, layers: [Layer]) -> Bool {
+pub spec fn is_tie_error(problem: Problem, layers: [Layer]) -> Bool {
   any at, layer in layers {
     problem.is_at(layer.place.file, layer.place.line)
       and layers[..at].first_where(earlier => are_tied(earlier, layer)) is some(first)
@@ -65,7 +65,7 @@ spec fn is_tie_error(problem: Problem, layers: [Layer]) -> Bool {
   }
 }
 
-spec fn are_tied(one: Layer, other: Layer) -> Bool {
+pub spec fn are_tied(one: Layer, other: Layer) -> Bool {
   one.service == other.service and one.level == other.level
 }
 
@@ -93,7 +93,7 @@ spec fn is_nested_properly(inner: Layer, layers: [Layer]) -> Bool {
 }
 
 // The first association with the lowest level, of those that this domain has on this service.
-spec fn lowest_of(layers: [Layer], domain: Text, service: Text) -> Layer? {
+pub spec fn lowest_of(layers: [Layer], domain: Text, service: Text) -> Layer? {
   claim if result is some(kept) {
     layers.has(kept) and kept.domain == domain and kept.service == service
   }
@@ -111,7 +111,7 @@ spec fn lowest_of(layers: [Layer], domain: Text, service: Text) -> Layer? {
 }
 
 // Wrong nesting is blamed on the association that says `inside`.
-spec fn is_nesting_error(problem: Problem, layers: [Layer]) -> Bool {
+pub spec fn is_nesting_error(problem: Problem, layers: [Layer]) -> Bool {
   any inner in layers {
     problem.is_at(inner.place.file, inner.place.line)
       and inner.inside is some(outer_domain)

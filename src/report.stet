@@ -22,7 +22,7 @@ spec fn parses(file: File) -> Bool {
 }
 
 // The problem says why this file couldn't be read, or is one of its parse errors.
-spec fn is_file_error(problem: Problem, file: File) -> Bool {
+pub spec fn is_file_error(problem: Problem, file: File) -> Bool {
   match file.contents {
     :unreadable(reason) => problem
       == Problem { file: file.name, line: none, cause: :unreadable(reason) }
@@ -43,6 +43,10 @@ spec fn may_precede(one: Problem, next: Problem) -> Bool {
 pub fn validate(files: [File]) -> Report {
   // Only the files that parse, as they are now, take part in the other checks.
   claim result.domains == files.filter_map(file => domain_in(file))
+
+  claim every domain in result.domains {
+    files.any(file => parses(file) and file.name == domain.place.file)
+  }
 
   claim if folder.are_in_order(files) { are_in_order(result.domains) }
 

@@ -1,0 +1,129 @@
+// What an operator can rely on: a line of a file that parses has an error exactly when it's at
+// fault. Being at fault is stated here from README.md, on the domains as they were written, and
+// with none of the checks' own definitions. None of this runs.
+part proofs/blame
+
+import ./domains { Association, Domain, Endpoint, Place, are_in_order }
+import ./endpoints
+import ./folder { File }
+import ./levels { Layer, as_layer, layers_of }
+import ./names
+import ./problems { Cause, Problem }
+import ./report
+import ./rules
+
+spec fn is_faulty_domain(domain: Domain, domains: [Domain]) -> Bool {
+  any other in domains {
+    other.place.file < domain.place.file and other.name == domain.name
+  }
+}
+
+spec fn is_faulty_association(association: Association, domain: Domain, domains: [Domain]) -> Bool {
+  has_taken_name(association, domain)
+    or has_taken_level(association, domain, domains)
+    or is_nested_wrongly(association, domain, domains)
+}
+
+spec fn has_taken_name(association: Association, domain: Domain) -> Bool {
+  any other in domain.associations {
+    other.line < association.line and other.name == association.name
+  }
+}
+
+// Another association has this service and level, in an earlier file or on an earlier line.
+spec fn has_taken_level(association: Association, domain: Domain, domains: [Domain]) -> Bool {
+  any other_domain in domains {
+    other_domain.level == domain.level and any other in other_domain.associations {
+      other.service == association.service
+        and is_before(other_domain.place.file, other.line, domain.place.file, association.line)
+    }
+  }
+}
+
+spec fn is_before(file: Text, line: Int, next_file: Text, next_line: Int) -> Bool {
+  file < next_file or (file == next_file and line < next_line)
+}
+
+// What it says that it's inside doesn't exist, or doesn't have a higher level.
+spec fn is_nested_wrongly(association: Association, domain: Domain, domains: [Domain]) -> Bool {
+  association.inside is not none
+    and (not domains.any(outer => is_inside(association, outer))
+      or domains.any(outer => is_inside(association, outer) and outer.level <= domain.level))
+}
+
+spec fn is_inside(association: Association, outer: Domain) -> Bool {
+  association.inside == outer.name
+    and any other in outer.associations { other.service == association.service }
+}
+
+spec fn is_faulty_endpoint(endpoint: Endpoint, association: Association) -> Bool {
+  endpoint.id < 1
+    or endpoint.id > 8191
+    or any other in association.endpoints { other.line < endpoint.line and other.id == endpoint.id }
+}
+
+spec fn is_faulty_line(line: Int, domain: Domain, domains: [Domain]) -> Bool {
+  (line == domain.place.line and is_faulty_domain(domain, domains))
+    or any association in domain.associations {
+      (line == association.line and is_faulty_association(association, domain, domains))
+        or any endpoint in association.endpoints {
+          line == endpoint.line and is_faulty_endpoint(endpoint, association)
+        }
+    }
+}
+
+spec fn is_blamed(problems: [Problem], domain: Domain, line: Int) -> Bool {
+  any problem in problems { problem.is_at(domain.place.file, line) }
+}
+
+pub proof fn exactly_the_faulty_lines_are_blamed(files: [File], domain: Domain, line: Int) {
+  spec found = report.validate(files)
+
+  require folder.are_in_order(files), found.domains.has(domain)
+
+  claim is_blamed(found.problems, domain, line) == is_faulty_line(line, domain, found.domains)
+
+  if found.problems.first_where(problem => problem.is_at(domain.place.file, line))
+      is some(problem) {
+    prove every file in files { not report.is_file_error(problem, file) }
+    error_is_at_fault(problem, line, domain, found.domains)
+  }
+
+  if is_faulty_line(line, domain, found.domains) { fault_has_error(line, domain, found.domains) }
+}
+
+// A sound association is never blamed for a neighbor's fault, or for its endpoints'.
+pub proof fn exactly_the_faulty_associations_are_blamed(
+  files: [File],
+  domain: Domain,
+  association: Association,
+) {
+  spec found = report.validate(files)
+
+  require folder.are_in_order(files), found.domains.has(domain)
+  require domain.associations.has(association)
+
+  claim is_blamed(found.problems, domain, association.line)
+    == is_faulty_association(association, domain, found.domains)
+
+  exactly_the_faulty_lines_are_blamed(files, domain, association.line)
+  association_has_own_line(association, domain, found.domains)
+}
+
+pub proof fn exactly_the_faulty_endpoints_are_blamed(
+  files: [File],
+  domain: Domain,
+  association: Association,
+  endpoint: Endpoint,
+) {
+  spec found = report.validate(files)
+
+  require folder.are_in_order(files), found.domains.has(domain)
+  require domain.associations.has(association), association.endpoints.has(endpoint)
+
+  claim is_blamed(found.problems, domain, endpoint.line)
+    == is_faulty_endpoint(endpoint, association)
+
+  exactly_the_faulty_lines_are_blamed(files, domain, endpoint.line)
+  endpoint_has_own_line(endpoint, association, domain, found.domains)
+}
