@@ -6,6 +6,7 @@ part proofs/blame
 import ./domains { Association, Domain, Endpoint, Place, are_in_order }
 import ./endpoints
 import ./folder { File }
+import ./grammar { Line }
 import ./levels { Layer, as_layer, layers_of }
 import ./names
 import ./problems { Cause, Problem }
@@ -126,4 +127,32 @@ pub proof fn exactly_the_faulty_endpoints_are_blamed(
 
   exactly_the_faulty_lines_are_blamed(files, domain, endpoint.line)
   endpoint_has_own_line(endpoint, association, domain, found.domains)
+}
+
+// Each `endpoint` line has an ID from 1 to 8191, and an `association` line comes between any two
+// that have the same one.
+spec fn have_good_ids(lines: [Line]) -> Bool {
+  every at, line in lines {
+    if line.meaning is :endpoint(id) {
+      1 <= id <= 8191 and every earlier in 0..at {
+        if lines[earlier].meaning == :endpoint(id) {
+          any between in earlier..at { lines[between].meaning is :association(_, _, _) }
+        }
+      }
+    }
+  }
+}
+
+// The harm, stated on a file's own lines, and not on the domain that was made of them.
+pub proof fn clean_files_have_good_ids(files: [File], file: File) {
+  require report.validate(files).is_clean(), files.has(file)
+  claim file.contents is :bytes(contents) and have_good_ids(grammar.lines_in(contents))
+
+  domain =
+    report.validate(files).domains.first_where(each => report.is_written_in(each, file)) else return
+  valid_ids_are_written_well(domain.associations)
+  joined_ids_are_good(
+    [grammar.lines_of(domain)[0]],
+    domain.associations.flat_map(each => grammar.lines_of_association(each)),
+  )
 }

@@ -21,6 +21,14 @@ spec fn parses(file: File) -> Bool {
   file.contents is :bytes(contents) and grammar.mistakes_in(contents).is_empty()
 }
 
+// The file parses, and this domain is all that it says.
+pub spec fn is_written_in(domain: Domain, file: File) -> Bool {
+  parses(file)
+    and domain.place.file == file.name
+    and file.contents is :bytes(contents)
+    and grammar.lines_of(domain) == grammar.lines_in(contents)
+}
+
 // The problem says why this file couldn't be read, or is one of its parse errors.
 pub spec fn is_file_error(problem: Problem, file: File) -> Bool {
   match file.contents {
@@ -44,8 +52,13 @@ pub fn validate(files: [File]) -> Report {
   // Only the files that parse, as they are now, take part in the other checks.
   claim result.domains == files.filter_map(file => domain_in(file))
 
-  claim every domain in result.domains {
-    files.any(file => parses(file) and file.name == domain.place.file)
+  claim every domain in result.domains { files.any(file => is_written_in(domain, file)) }
+  claim every file in files {
+    if parses(file) {
+      result.domains.any(domain => is_written_in(domain, file))
+    } else {
+      not result.is_clean()
+    }
   }
 
   claim if folder.are_in_order(files) { are_in_order(result.domains) }
@@ -81,8 +94,13 @@ pub fn validate(files: [File]) -> Report {
       problems.has(problem) == files[..at].any(done => is_file_error(problem, done))
     }
 
-    invariant every domain in domains {
-      files[..at].any(done => parses(done) and done.name == domain.place.file)
+    invariant every domain in domains { files[..at].any(done => is_written_in(domain, done)) }
+    invariant every done in files[..at] {
+      if parses(done) {
+        domains.any(domain => is_written_in(domain, done))
+      } else {
+        not problems.is_empty()
+      }
     }
 
     invariant if folder.are_in_order(files) { are_in_order(domains) }
@@ -102,7 +120,7 @@ type Loaded = domain(Domain) | rejected(List<Problem>)
 
 fn load(file: File) -> Loaded {
   claim match result {
-    :domain(domain) => parses(file) and domain_in(file) == domain and domain.place.file == file.name
+    :domain(domain) => domain_in(file) == domain and is_written_in(domain, file)
     :rejected(reasons) => not parses(file) and domain_in(file) is none and not reasons.is_empty()
   }
 

@@ -211,3 +211,26 @@ proof fn faulty_endpoint_has_error(
     is_example(:id_out_of_range(endpoint.id), endpoint.line, domain, domains)
   }
 }
+
+proof fn joined_ids_are_good(above: [Line], below: [Line]) {
+  require have_good_ids(above), have_good_ids(below)
+  require below.is_empty() or below[0].meaning is :association(_, _, _)
+  claim have_good_ids(above + below)
+}
+
+proof fn valid_ids_are_written_well(associations: [Association]) {
+  spec lines = associations.flat_map(each => grammar.lines_of_association(each))
+
+  require every association in associations { endpoints.are_valid(association.endpoints) }
+
+  claim have_good_ids(lines)
+  claim lines.is_empty() or lines[0].meaning is :association(_, _, _)
+
+  last = associations.last() else return
+  above = associations[..associations.size - 1]
+  valid_ids_are_written_well(above)
+  joined_ids_are_good(
+    above.flat_map(each => grammar.lines_of_association(each)),
+    grammar.lines_of_association(last),
+  )
+}
