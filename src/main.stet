@@ -20,6 +20,19 @@ Options is cli.Cli { folder as "FOLDER" }
 
 // Prints the report on these files and logs the pass. Returns whether they're clean.
 fn run_pass(files: [File]) -> Bool {
+  claim if succeeds {
+    io.printed() == report.validate(files).text().bytes
+      and result == report.validate(files).is_clean()
+  }
+
+  // The pass is logged once, with its own counts.
+  claim if succeeds { logging.log.calls.size == 1 }
+  claim before logging.log(numbers: counts) {
+    counts.size == 2
+      and counts[0].1 == files.size
+      and counts[1].1 == report.validate(files).problems.size
+  }
+
   found = report.validate(files)
   io.write_stdout(found.text())
   logging.log(if found.is_clean() { :info } else { :warn }, "validated", numbers: [
@@ -31,6 +44,12 @@ fn run_pass(files: [File]) -> Bool {
 }
 
 fn run(options: Options) -> u8 {
+  // With --once, the exit code is 0 exactly when the files that were read are clean.
+  claim if succeeds and options.once {
+    last folder.read(_) returned files
+      and result == if report.validate(files).is_clean() { 0 } else { 1 }
+  }
+
   top = options.folder.path()
   _ = io.Folder.open_to_read(top)  // A mistyped name is refused at once.
   if options.once {

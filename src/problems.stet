@@ -22,6 +22,14 @@ pub type Cause =
 
 // One line, as in `east.domain:4: what's wrong`.
 pub fn Problem.text(self) -> Text {
+  // It's a single line, whatever the file is called.
+  claim not result.has('\n')
+
+  // The error's own file and line come first.
+  claim if @line is some(number) {
+    result == printf.replace_control_chars("{@file}:{number}: {@cause.message()}")
+  }
+
   position = if @line is some(number) { "{@file}:{number}" } else { @file }
 
   // A file's name may have a line break or an escape in it, which could pass for another line.

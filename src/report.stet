@@ -146,15 +146,26 @@ pub fn Report.is_clean(self) -> Bool { @problems.is_empty() }
 
 // A line for each error, and always a closing line, which shows where one report ends.
 pub fn Report.text(self) -> Text {
+  claim result
+    == @problems.flat_map(problem => problem.text().bytes + ['\n'])
+      + (if @problems.is_empty() { @summary() } else { @error_count() }).bytes
+      + ['\n']
+
   var text = ""
   for problem in @problems { text.add("{problem.text()}\n") }
   closing_line = if @is_clean() { @summary() } else { @error_count() }
   "{text}{closing_line}\n"
 }
 
-fn Report.error_count(self) -> Text { "not clean: {@problems.size.with_noun("error", "errors")}" }
+fn Report.error_count(self) -> Text {
+  claim result.starts_with("not clean: ")
+
+  "not clean: {@problems.size.with_noun("error", "errors")}"
+}
 
 fn Report.summary(self) -> Text {
+  claim result.starts_with("clean: ")
+
   associations = @domains.flat_map(domain => domain.associations)
   counts = [
     @domains.size.with_noun("domain", "domains"),
