@@ -13,9 +13,30 @@ pub spec fn are_in_order(files: [File]) -> Bool {
   }
 }
 
+// Each link and each domain file among these entries is in `files`, unless it's hidden.
+spec fn are_all_in(entries: [io.Entry], files: [File]) -> Bool {
+  every entry in entries {
+    if entry.name.parts('/').all(part => not part.starts_with(".")) {
+      match entry.stat.kind {
+        :folder => true
+        :link => files.has(File { name: entry.name, contents: :unreadable(:link) })
+        else => not entry.name.ends_with(".domain") or files.any(file => file.name == entry.name)
+      }
+    }
+  }
+}
+
 // Returns the domain files below `top`, sorted by name. Whatever might hide one, such as a link or
 // a subfolder that can't be listed, is returned as unreadable, so that it's never passed over.
 pub fn read(top: Path) -> List<File> {
+  claim every later in 0..result.size {
+    every earlier in 0..later { result[earlier].name <= result[later].name }
+  }
+
+  // Nothing that the walk found is left out, and a failure of the walk is never passed over.
+  claim any io.Folder.walk(_, _, _, _) returned entries { are_all_in(entries, result) }
+    or result.any(file => file.name == "." and file.contents is :unreadable(_))
+
   var files = List<File>()
   add_files(top, edit files) catch e {
     files.push(File { name: ".", contents: :unreadable(e.reason) })
@@ -26,13 +47,19 @@ pub fn read(top: Path) -> List<File> {
 }
 
 fn add_files(top: Path, edit files: List<File>) {
+  claim if succeeds {
+    any io.Folder.walk(_, _, _, _) returned entries { are_all_in(entries, files) }
+  }
+
   folder = io.Folder.open_to_read(top)
   entries = folder.walk(
     enter: name => not is_hidden(name),
     on_failure: (name, e) => files.push(File { name, contents: :unreadable(e.reason) }),
   )
 
-  for entry in entries {
+  for at, entry in entries {
+    invariant are_all_in(entries[..at], files)
+
     if is_hidden(entry.name) or entry.stat.kind is :folder { continue }
     if entry.stat.kind is :link {
       files.push(File { name: entry.name, contents: :unreadable(:link) })

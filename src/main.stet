@@ -44,6 +44,11 @@ fn run_pass(files: [File]) -> Bool {
 }
 
 fn run(options: Options) -> u8 {
+  // Each report is on the latest read of the whole folder, so nothing older can get into it.
+  claim before run_pass(files) {
+    last folder.read(from) returned latest and from == options.folder.path() and latest == files
+  }
+
   // With --once, the exit code is 0 exactly when the files that were read are clean.
   claim if succeeds and options.once {
     last folder.read(_) returned files
