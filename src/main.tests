@@ -91,6 +91,27 @@ test "other files and hidden ones are left out" with scenarios {
   })
 }
 
+test "a domain file is found however deep it is, and whatever its folder is called" with scenarios {
+  name = each("a/b/c/d/e/f/g/h.domain", "v1.2/a.domain", "old.domain/a.domain", "my site/é.domain")
+  with_folder(() => {
+    write_file("net/{name}", "domain west level 1\nassociation gold service s\nendpoint 0")
+    expect check_once().stdout
+      == "{name}:3: endpoint ID 0 is outside 1 to 8191\nnot clean: 1 error\n"
+  })
+}
+
+test "a hidden folder or link isn't an error, even if it can't be read" with scenarios {
+  with_folder(() => {
+    write_file("net/.private/a.domain", "nonsense")
+    as_operator(() => {
+      file_details.chmod("net/.private", 0)
+      file_details.make_symlink("nowhere", "net/.#provider.domain")
+    })
+
+    expect check_once().stdout == clean
+  })
+}
+
 test "a file or a subfolder that can't be read is an error, and so is a link" with scenarios {
   with_folder(() => {
     write_file("net/secret.domain", "domain secret level 1")
@@ -151,6 +172,8 @@ fn printed_after(process: HostProcess, change: fn()) -> Text {
 
 const provider_is_gone = "operators/east.domain:2: no file that parses has a domain provider that monitors service vlan-100"
 
+const id_is_zero = "provider.domain:5: endpoint ID 0 is outside 1 to 8191\nnot clean: 1 error\n"
+
 test "each change gets one report and one log line, and a quiet folder gets none" with scenarios {
   with_folder(() => {
     process = start_watching()
@@ -187,6 +210,48 @@ test "a batch of changes gets one report, with none of its passing errors" with 
       wait(50ms)
       write_file("net/provider.domain", provider)
     }) == clean
+  })
+}
+
+test "a read that a change may have overlapped isn't reported" with scenarios {
+  with_folder(() => {
+    expect printed_after(start_watching(), () => {
+      remove_file("net/provider.domain")
+      wait(105ms)  // The folder has just been read, without the provider.
+      write_file("net/provider.domain", provider)
+    }) == clean
+  })
+}
+
+test "a change in a subfolder starts a pass, and one in .git doesn't" with scenarios {
+  with_folder(() => {
+    write_file("net/.git/index", "old")
+    process = start_watching()
+    expect printed_after(process, () => write_file("net/.git/index", "new")) == ""
+    expect printed_after(process, () => write_file("net/operators/east.domain", east)) == clean
+  })
+}
+
+test "a write to an open file counts only if that's a domain file" with scenarios {
+  with_folder(() => {
+    write_file("net/log", "")
+    process = start_watching()
+    expect printed_after(process, () => as_operator(() => {
+      log = io.open_to_write("net/log")
+      domain = io.open_to_write("net/provider.domain")
+      log.add("one\n")
+      _ = tasks.sleep(1s)
+      expect process.stdout() == clean
+
+      // The write that counts comes between two that don't.
+      log.add("two\n")
+      domain.add("\nendpoint 0")
+      log.add("three\n")
+      _ = tasks.sleep(1s)
+      expect process.stdout() == "{clean}{id_is_zero}"
+      log.close()
+      domain.close()
+    })) == id_is_zero.repeat(2)  // Closing the files starts another pass.
   })
 }
 
