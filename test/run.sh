@@ -13,3 +13,15 @@ code=0
 "$PROGRAM" --once net > out || code=$?
 test "$code" = 1
 grep -q "^pipe.domain: can't be read" out
+
+# A name that isn't UTF-8 hides neither a file nor a folder, and two that print alike stay apart.
+rm net/pipe.domain
+mkdir "$(printf 'net/caf\351')"
+echo 'domain west level 8' > "$(printf 'net/caf\351/\350.domain')"
+echo 'domain west level 1' > "$(printf 'net/caf\351/\351.domain')"
+code=0
+"$PROGRAM" --once net > out 2> log || code=$?
+test "$code" = 1
+printf 'caf\357\277\275/\357\277\275.domain:1: %s\nnot clean: 1 error\n' \
+  'the level must be a number from 0 to 7' | diff - out
+echo 'warn: validated files=3 errors=1' | diff - log

@@ -8,9 +8,10 @@ printf 'domain east level 2\nassociation gold service s\nendpoint 1\n' > net/eas
 clean='clean: 1 domain, 1 association, 1 service, 1 endpoint'
 
 # The log is in the watched folder on purpose.
-timeout 100 "$PROGRAM" net > out 2> net/log &
+timeout 150 "$PROGRAM" net > out 2> net/log &
 watcher=$!
-trap 'kill $watcher 2> /dev/null || true' EXIT
+writer=
+trap 'kill $watcher $writer 2> /dev/null || true' EXIT
 
 # expect_report SECONDS LINE...: waits until the output ends with these lines.
 expect_report() {
@@ -57,3 +58,17 @@ echo 'endpoint 0' >> other-name
 expect_report 20 'east.domain:4: endpoint ID 0 is outside 1 to 8191' 'not clean: 1 error'
 ln -sfn second net
 expect_report 20 'clean: 0 domains, 0 associations, 0 services, 0 endpoints'
+
+# Writes that start no pass don't put off the recheck, even if they never pause. Their file stays
+# open until the report has come.
+printf 'domain east level 2\nassociation gold service s\nendpoint 1\n' > net/east.domain
+ln -f net/east.domain other-name
+exec 3>> net/busy
+expect_report 4 "$clean"
+timeout 30 sh -c 'while :; do echo; sleep 0.01; done' >&3 &
+writer=$!
+sleep 1
+echo 'endpoint 0' >> other-name
+expect_report 20 'east.domain:4: endpoint ID 0 is outside 1 to 8191' 'not clean: 1 error'
+kill $writer
+exec 3>&-
