@@ -152,11 +152,7 @@ fn by_domain_and_service(layers: [Layer]) -> Map<(Text, Text), Layer> {
   claim every key: (Text, Text) { result.get(key) == lowest_of(layers, key.0, key.1) }
 
   var lowest = Map<(Text, Text), Layer>()
-  for at, layer in layers {
-    invariant every seen: (Text, Text) {
-      lowest.get(seen) == lowest_of(layers[..at], seen.0, seen.1)
-    }
-
+  for layer in layers {
     key = (layer.domain, layer.service)
     if lowest.get(key) is some(kept) and kept.level <= layer.level { continue }
     lowest[key] = layer

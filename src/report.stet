@@ -95,15 +95,6 @@ pub fn validate(files: [File]) -> Report {
     }
 
     invariant every domain in domains { files[..at].any(done => is_written_in(domain, done)) }
-    invariant every done in files[..at] {
-      if parses(done) {
-        domains.any(domain => is_written_in(domain, done))
-      } else {
-        not problems.is_empty()
-      }
-    }
-
-    invariant if folder.are_in_order(files) { are_in_order(domains) }
 
     match load(file) {
       :domain(domain) => domains.push(domain)

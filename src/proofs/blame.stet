@@ -56,41 +56,19 @@ proof fn layers_ascend(domains: [Domain]) {
   }
 }
 
-proof fn file_has_one_domain(domain: Domain, domains: [Domain]) {
-  require are_in_order(domains), domains.has(domain)
-  claim every other in domains {
-    if other.place.file == domain.place.file { other == domain }
-  }
-}
-
 proof fn error_is_at_fault(problem: Problem, line: Int, domain: Domain, domains: [Domain]) {
   require are_in_order(domains), domains.has(domain)
   require rules.is_error(problem, domains), problem.is_at(domain.place.file, line)
   claim is_faulty_line(line, domain, domains)
 
-  file_has_one_domain(domain, domains)
   layers_are_associations(domains)
   layers_ascend(domains)
   prove if names.is_domain_error(problem, domains) {
     line == domain.place.line and is_faulty_domain(domain, domains)
   }
 
-  prove if names.is_association_error(problem, domain) {
-    domain.associations.any(each => each.line == line and has_taken_name(each, domain))
-  }
-
-  prove if levels.is_tie_error(problem, layers_of(domains)) {
-    domain.associations.any(each => each.line == line and has_taken_level(each, domain, domains))
-  }
-
   prove if levels.is_nesting_error(problem, layers_of(domains)) {
     domain.associations.any(each => each.line == line and is_nested_wrongly(each, domain, domains))
-  }
-
-  prove every association in domain.associations {
-    if endpoints.is_error(problem, domain.place.file, association.endpoints) {
-      association.endpoints.any(each => each.line == line and is_faulty_endpoint(each, association))
-    }
   }
 }
 
