@@ -46,14 +46,35 @@ matters. Indentation doesn't. A word that begins with `#` starts a comment.
 A file that doesn't parse gets only its parse errors, and the rules treat it as absent.
 
 ## What's proved, and what's tested
-**Proved:** a report counts as clean exactly when every file that was found could be read and
-parsed, and the parsed domains keep all four rules. Only the files that parse, as they were just
-read, take part in those rules. The endpoint check finds every faulty endpoint, at its line, and
-blames no other.
+**Proved,** for any contents of the files:
+- **Parsing.** A file is rejected exactly when it breaks the format, which src/grammar.stet states
+  in full. Otherwise its domain has just what its lines say, so no association or endpoint is
+  dropped, added, changed, or put under the wrong parent or line.
+- **Clean means clean.** A report is clean exactly when every file that was found could be read and
+  parsed, and the four rules hold. Only the files that parse take part in those rules.
+- **Blame.** In a file that parses, a line has an error exactly when its domain, association or
+  endpoint is at fault (src/blame.stet). Each rule that it breaks is reported, with the right ID,
+  name or level, and the right place of whatever it clashes with.
+- **Broken files.** A file that doesn't parse gets all of its parse errors and no other error. One
+  that couldn't be read gets only the reason.
+- **Printing.** A pass prints a line for each error, in order of file and line, which begins with
+  that file and line. The last line begins with `clean: ` only if there are none. The pass is logged
+  with its counts, and `--once` exits with 0 or 1 by whether it was clean.
+- **No stale contents.** Each report is made from the latest read of the folder and nothing else.
+  That read leaves out no domain file or link that its listing found, unless it's hidden, and a
+  listing that fails outright is an error.
 
-**Only tested:** finding and parsing the files, the wording, order and places of the printed errors,
-and that the last report follows the folder as it changes. The tests compare the reports with a
-plain model while generated edits race the watcher, and scripts try the built program with real
-watches, and on a folder of 950,000 endpoints, which takes about a second.
+The proofs of blame and of broken files assume that the listing names no file twice. None of the
+proofs says that a pass finishes, or that the files fit in memory.
+
+**Only tested:**
+- That the listing reaches every subfolder, that one it can't open is an error, and that each file's
+  bytes are read whole.
+- The watching: that a change leads to a new read, so that the last report follows the folder.
+- The wording of the errors, the numbers in the closing line, and that no error is printed twice.
+
+The tests compare the reports with a plain model while generated edits race the watcher. Scripts try
+the built program with real watches, and on a folder of 950,000 endpoints, which takes about a
+second.
 
 **Enforced as it runs:** the program can read only the folder that it's given, and can write no file.

@@ -41,7 +41,7 @@ spec fn as_lines(statements: [(Int, Statement)]) -> [Line] {
   statements.map(((number, statement)) => Line { number, meaning: statement.meaning() })
 }
 
-pub spec fn as_mistakes(bad_lines: [BadLine]) -> [Mistake] {
+spec fn as_mistakes(bad_lines: [BadLine]) -> [Mistake] {
   bad_lines.map(bad => Mistake { line: bad.line, error: bad.error })
 }
 

@@ -52,6 +52,7 @@ pub fn validate(files: [File]) -> Report {
   // Only the files that parse, as they are now, take part in the other checks.
   claim result.domains == files.filter_map(file => domain_in(file))
 
+  // Each of those gives a domain that has just what it says, and there is no other domain.
   claim every domain in result.domains { files.any(file => is_written_in(domain, file)) }
   claim every file in files {
     if parses(file) {
@@ -61,6 +62,7 @@ pub fn validate(files: [File]) -> Report {
     }
   }
 
+  // So a file and a line stand for one part of one domain, which blame.stet relies on.
   claim if folder.are_in_order(files) { are_in_order(result.domains) }
 
   // The report is clean exactly when every file was read and parsed, and no rule is broken.
