@@ -57,9 +57,9 @@ A file that doesn't parse gets only its parse errors, and the rules treat it as 
   name or level, and the right place of whatever it clashes with.
 - **Broken files.** A file that doesn't parse gets all of its parse errors and no other error. One
   that couldn't be read gets only the reason.
-- **Printing.** A pass prints a line for each error, in order of file and line, which begins with
-  that file and line. The last line begins with `clean: ` only if there are none. The pass is logged
-  with its counts, and `--once` exits with 0 or 1 by whether it was clean.
+- **Printing.** A pass prints a line for each error, in order of file and line, and one that has a
+  line begins with its file and line. The closing line begins with `clean: ` exactly when there are
+  none. The pass is logged with its counts, and `--once` exits with 0 or 1 by whether it was clean.
 - **No stale contents.** Each report is made from the latest read of the folder and nothing else.
   That read leaves out no domain file or link that its listing found, unless it's hidden, and a
   listing that fails outright is an error.

@@ -66,6 +66,8 @@ fn run(options: Options) -> u8 {
 }
 
 fn main() -> u8 {
+  claim every run(_) returned code { result == code }
+
   options = cli.read<Options>("mawatch") catch e { return cli.report(e) }
   run(options) catch e { io.report(2, "mawatch: {e}") }
 }
