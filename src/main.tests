@@ -402,3 +402,21 @@ test "operators who save at the same time all get into the report" with scenario
     expect process.stdout().ends_with("clean: 5 domains, 3 associations, 2 services, 5 endpoints\n")
   })
 }
+
+test "--once doesn't miss a faulty file that's moved while it reads" with scenarios {
+  operation = each(1..=60)
+  with_folder(() => {
+    write_file("net/operators/west.domain", "domain west level 8")
+    (checked, move) = sim.pause_at_file_operation(
+      operation,
+      1m,
+      () => check_once(),
+      _ => as_operator(() => io.rename("net/operators/west.domain", "net/west.domain")),
+    )
+
+    if operation == 60 { expect move is none }  // So no operation was left out.
+    expect checked.exit_code == 1
+    expect checked.stdout.trim_prefix("operators/")
+      == "west.domain:1: the level must be a number from 0 to 7\nnot clean: 1 error\n"
+  })
+}
