@@ -420,3 +420,59 @@ test "--once doesn't miss a faulty file that's moved while it reads" with scenar
       == "west.domain:1: the level must be a number from 0 to 7\nnot clean: 1 error\n"
   })
 }
+
+// Whatever changed meanwhile, the verdict has to be true of a folder that really existed.
+test "--once reports the folder before an edit or after it, and never a mix" (
+  start: [model.Draft; 3],
+  change: Edit,
+  can_watch: Bool,
+) with scenarios {
+  set_time_limit(120s)
+  scenarios.run(main, autostart: false, files: [("net/README", "")], () => {
+    if not can_watch {
+      main_host().edit_disk(disk => { disk.max_watches = 0 })
+    }
+
+    // The edit comes before each of the program's file operations in turn.
+    var operation = 1
+    loop {
+      var before = Map<Text, model.Draft>()
+      for at, slot in Slot.all { apply(:write(slot, start[at]), edit before) }
+      (checked, edited) = sim.pause_at_file_operation(
+        operation,
+        1m,
+        () => check_once(),
+        _ => {
+          var drafts = copy before
+          apply(change, edit drafts)
+          drafts
+        },
+      )
+
+      after = edited else break
+      expect [before, after].any(drafts => model.ends_with_report_on(checked.stdout, drafts))
+      operation += 1
+    }
+  })
+}
+
+test "a faulty file that never stops moving is never called clean" with scenarios {
+  arguments = each("net", "--once net")
+  pause = Duration.from_ms(each(1..=12))
+  with_folder(() => {
+    write_file("net/west.domain", "domain west level 8")
+    process = start_command(arguments)
+    as_operator(() => {
+      end = Clock.monotonic() + 7s
+      while Clock.monotonic() < end {
+        io.rename("net/west.domain", "net/operators/west.domain", durable: false)
+        _ = tasks.sleep(pause)
+        io.rename("net/operators/west.domain", "net/west.domain", durable: false)
+        _ = tasks.sleep(pause)
+      }
+    })
+
+    expect process.stdout().ends_with("not clean: 1 error\n")
+    expect not process.stdout().lines().any(line => line.starts_with("clean: "))
+  })
+}
