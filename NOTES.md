@@ -19,11 +19,14 @@
    helps another file to pass.
 5. Once the changes stop, the last report is exactly that of the folder as it now stands.
 6. A domain file that couldn't be read is an error, and is never passed over in silence.
-7. The watcher never changes the operators' files.
+7. A report never mixes two states of the folder.
+8. The watcher never changes the operators' files.
 
 ## Other rules that a user would notice
 - A batch of changes ends after 100 ms without one. Changes that never pause still get a report
   about every 2 seconds.
+- A read that overlaps a change is done again, with `--once` too. If a domain file or a subfolder is
+  still changing during the read after 2 seconds, the report is one error on `.` that says so.
 - A change to any file starts a pass, even if the report stays the same, except in `.git`. A write
   to a file that isn't a domain file counts only when it's closed, so the log may be in the folder.
 - A quiet folder is read again every 5 seconds, and reported only if it differs. That finds changes

@@ -60,7 +60,8 @@ A file that doesn't parse gets only its parse errors, and the rules treat it as 
 - **Printing.** A pass prints a line for each error, in order of file and line, and one that has a
   line begins with its file and line. The closing line begins with `clean: ` exactly when there are
   none. The pass is logged with its counts, and `--once` exits with 0 or 1 by whether it was clean.
-- **No stale contents.** Each report is made from the latest read of the folder and nothing else.
+- **No stale contents.** Each report is made from the latest read of the folder and nothing else,
+  or says only that the folder kept changing, if the domains were seen to change during it.
   That read leaves out no domain file or link that its listing found, unless it's hidden, and a
   listing that fails outright is an error.
 
@@ -70,7 +71,8 @@ proofs says that a pass finishes, or that the files fit in memory.
 **Only tested:**
 - That the listing reaches every subfolder, that one it can't open is an error, and that each file's
   bytes are read whole.
-- The watching: that a change leads to a new read, so that the last report follows the folder.
+- The watching: that a change leads to a new read, so that the last report follows the folder, and
+  that a change during a read is seen.
 - The wording of the errors, the numbers in the closing line, and that no error is printed twice.
 
 The tests compare the reports with a plain model while generated edits race the watcher. Scripts try

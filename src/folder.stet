@@ -73,4 +73,4 @@ fn add_files(top: Path, edit files: List<File>) {
 pub fn is_domain_file(name: [u8]) -> Bool { name.ends_with(".domain") }
 
 // This covers .git, and the lock and swap files of editors.
-fn is_hidden(name: Str) -> Bool { name.split('/').any(part => part.starts_with(".")) }
+pub fn is_hidden(name: [u8]) -> Bool { name.split('/').any(part => part.starts_with(".")) }

@@ -44,21 +44,30 @@ fn run_pass(files: [File]) -> Bool {
 }
 
 fn run(options: Options) -> u8 {
-  // Each report is on the latest read of the whole folder, so nothing older can get into it.
+  // Each report is on the latest read of the whole folder, so nothing older can get into it. If the
+  // domains were seen to change during that read, the report says just that.
   claim before run_pass(files) {
-    last folder.read(from) returned latest and from == options.folder.path() and latest == files
+    last watcher.Changes.overlap_with(_, _, checked) returned overlap
+      and if overlap is :domains {
+        files == watcher.kept_changing
+      } else {
+        last folder.read(from) returned latest
+          and from == options.folder.path()
+          and latest == files
+          and checked == files
+      }
   }
 
-  // With --once, the exit code is 0 exactly when the files that were read are clean.
+  // With --once, the exit code is 0 exactly when the report that was printed is clean.
   claim if succeeds and options.once {
-    last folder.read(_) returned files
+    last run_pass(files) returned _
       and result == if report.validate(files).is_clean() { 0 } else { 1 }
   }
 
   top = options.folder.path()
   _ = io.Folder.open_to_read(top)  // A mistyped name is refused at once.
   if options.once {
-    return if run_pass(folder.read(top)) { 0 } else { 1 }
+    return if run_pass(watcher.read_once(top)) { 0 } else { 1 }
   }
 
   watcher.run(top, files => { _ = run_pass(files) })

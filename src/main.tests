@@ -233,11 +233,12 @@ test "a change in a subfolder starts a pass, and one in .git doesn't" with scena
 }
 
 test "a write to an open file counts only if that's a domain file" with scenarios {
+  log_name = each("log", ".log.domain")
   with_folder(() => {
-    write_file("net/log", "")
+    write_file("net/{log_name}", "")
     process = start_watching()
     expect printed_after(process, () => as_operator(() => {
-      log = io.open_to_write("net/log")
+      log = io.open_to_write("net/{log_name}")
       domain = io.open_to_write("net/provider.domain")
       log.add("one\n")
       _ = tasks.sleep(1s)
@@ -474,5 +475,38 @@ test "a faulty file that never stops moving is never called clean" with scenario
 
     expect process.stdout().ends_with("not clean: 1 error\n")
     expect not process.stdout().lines().any(line => line.starts_with("clean: "))
+  })
+}
+
+test "--once gives up only if it's the domains that never stop changing" with scenarios {
+  name = each("busy", ".#east.domain", ".cache/a.domain", "provider.domain")
+  with_folder(() => {
+    process = start_command("--once net")
+    for _ in 0..600 {
+      write_file("net/{name}", provider)
+      wait(5ms)
+    }
+
+    expect (process.exit_code(), process.stdout())
+      == if name == "provider.domain" {
+        (1, ".: kept changing while it was read, so it isn't checked\nnot clean: 1 error\n")
+      } else {
+        (0, clean)
+      }
+  })
+}
+
+test "when changes that never paused do stop, the report follows at once" with scenarios {
+  count = 2 * each(195..220)  // They stop at around the time when a report is due.
+  with_folder(() => {
+    process = start_watching()
+    for _ in 0..count {
+      write_file("net/provider.domain", provider)
+      wait(5ms)
+    }
+
+    remove_file("net/provider.domain")
+    wait(1s)
+    expect process.stdout().ends_with("{provider_is_gone}\nnot clean: 1 error\n")
   })
 }

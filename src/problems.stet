@@ -39,6 +39,7 @@ pub fn Problem.text(self) -> Text {
 fn Cause.message(self) -> Text {
   match self {
     :unreadable(:link) => "symbolic links aren't followed, so what this leads to isn't checked"
+    :unreadable(:changed) => "kept changing while it was read, so it isn't checked"
     :unreadable(reason) => "can't be read: {reason}"
     :syntax(error) => error.message
     :id_out_of_range(id) => "endpoint ID {id} is outside 1 to 8191"

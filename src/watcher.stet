@@ -1,5 +1,5 @@
-// Decides when to read the folder again. A change is only a sign that it's time to look: the whole
-// folder is read each time, so there's no record of it that could go stale.
+// Decides when to read the folder, and whether a read can be trusted. A change is only a sign that
+// it's time to look: the whole folder is read each time, so there's no record that could go stale.
 import file_watch { TreeWatch }
 import logging
 import tasks
@@ -20,37 +20,66 @@ const max_delay = 2s
 // This also retries a file that couldn't be read.
 const recheck_time = 5s
 
+// What stands in for the files when the domains didn't hold still for one whole read.
+pub const kept_changing: List<File> = [File { name: ".", contents: :unreadable(:changed) }]
+
+// Returns the folder's files as they were at one moment.
+pub fn read_once(top: Path) -> List<File> { read_whole(top, Clock.monotonic() + max_delay).files }
+
 // Calls `on_pass` with the folder's files now, and again after each batch of changes.
 pub fn run<E>(top: Path, on_pass: fn([File]) fails E) {
   var due = Clock.monotonic() + max_delay
   while not tasks.is_canceled() {
+    var reading = read_whole(top, due)
+    on_pass(reading.files)
+    if not reading.is_stale { reading.changes.wait_until_stale(top, reading.files) }
+    due = Clock.monotonic() + max_delay
+    reading.changes.wait_for_pause(due)
+  }
+}
+
+// `changes` has watched since before the read, and `is_stale` says whether it has told of any.
+type Reading { files: List<File>, changes: Changes, is_stale: Bool }
+
+// A read that overlapped a change may mix old files with new, or miss one that was moved. So it's
+// done again, until `due` has passed.
+fn read_whole(top: Path, due: MonotonicTime) -> Reading {
+  loop {
     // The watch starts before the read, so that no change can fall between the two. It's a new one
     // each time, so lost events and a folder that was replaced need no handling of their own.
     var changes = Changes.watch(top)
     files = folder.read(top)
-
-    // A read that overlapped a change may mix old files with new, so it's done again.
-    if Clock.monotonic() >= due or not changes.arrive_within(notice_time) {
-      on_pass(files)
-      changes.wait_until_stale(top, files)
-      due = Clock.monotonic() + max_delay
+    overlap = changes.overlap_with(top, files)
+    if overlap is :nothing or Clock.monotonic() >= due {
+      return Reading {
+        files: if overlap is :domains { kept_changing } else { files },
+        changes,
+        is_stale: overlap is not :nothing,
+      }
     }
 
-    while Clock.monotonic() < due and changes.arrive_within(quiet_time) {}
+    changes.wait_for_pause(due)
   }
 }
 
-// `tree` is none if the folder couldn't be watched. Then no change arrives, and only the rechecks
-// notice one.
+// `tree` is none if the folder couldn't be watched. Then no change arrives, and only another read
+// notices one.
 type Changes { tree: TreeWatch? }
 
 fn Changes.watch(top: Path) -> Changes {
   tree = file_watch.watch_tree(top, [".git"]) catch e {
-    logging.warn("can't watch the folder, so it's read every {recheck_time}", [("reason", "{e}")])
+    logging.warn("can't watch the folder, so only rereading finds changes", [("reason", "{e}")])
     return Changes { tree: none }
   }
 
   Changes { tree }
+}
+
+// What may have changed while `files` were being read. The second read is for the changes that
+// Linux doesn't tell of.
+fn Changes.overlap_with(edit self, top: Path, files: [File]) -> Changed {
+  if folder.read(top) != files { return :domains }
+  @gather(notice_time, until: :domains)
 }
 
 // Waits until there's a change, or the folder turns out to differ from `reported`.
@@ -60,29 +89,56 @@ fn Changes.wait_until_stale(edit self, top: Path, reported: [File]) {
   }
 }
 
+// Waits until the batch of changes is over, or `due` has passed.
+fn Changes.wait_for_pause(edit self, due: MonotonicTime) {
+  while Clock.monotonic() < due and @arrive_within(quiet_time) {}
+}
+
 // Waits for a change, and returns false if the time runs out first.
 fn Changes.arrive_within(edit self, time: Duration) -> Bool {
+  @gather(time, until: :other_files) is not :nothing
+}
+
+// Returns the most that has changed, once that reaches `until` or the time runs out.
+fn Changes.gather(edit self, time: Duration, until: Changed) -> Changed {
   edit tree = @tree else {
     _ = tasks.sleep(time)
-    return false
+    return :nothing
   }
 
   tasks.limit_waits(time, () => {
-    while tree.next() is some(batch) {
-      if batch.any(change => calls_for_a_pass(change)) { return true }
+    var most = Changed.nothing
+    while most.rank < until.rank and tree.next() is some(batch) {
+      for change in batch {
+        changed = Changed.by(change)
+        if changed.rank > most.rank { most = changed }
+      }
     }
 
-    false
+    most
   }) catch e {
-    // It may have missed a change, so this counts as one. The next pass starts another watch.
+    // It may have missed any change, so this counts as one. The next pass starts another watch.
     logging.warn("the watch has ended", [("reason", "{e}")])
     @tree = none
-    true
+    :domains
   }
 }
 
-// Other files count only when they're closed. This program's own log may be one of them, and each
-// pass would then set off the next.
-fn calls_for_a_pass(change: unix.Change) -> Bool {
-  change.kind is not :written or folder.is_domain_file(change.name)
+// `domains` covers the folders too, since they may hold domain files.
+table Changed | rank: Int {
+  nothing     | 0
+  other_files | 1
+  domains     | 2
+}
+
+fn Changed.by(change: unix.Change) -> Changed {
+  if change.kind is :events_lost | :watch_ended { return :domains }
+  if not folder.is_hidden(change.name)
+      and (change.is_folder or folder.is_domain_file(change.name)) {
+    return :domains
+  }
+
+  // Other files count only when they're closed. This program's own log may be one of them, and each
+  // pass would then set off the next.
+  if change.kind is :written { :nothing } else { :other_files }
 }

@@ -25,3 +25,15 @@ test "$code" = 1
 printf 'caf\357\277\275/\357\277\275.domain:1: %s\nnot clean: 1 error\n' \
   'the level must be a number from 0 to 7' | diff - out
 echo 'warn: validated files=3 errors=1' | diff - log
+
+# A faulty file that's moved between folders during the read never lets a run pass.
+mkdir -p moving/sub
+for number in $(seq 1000); do echo "domain d$number level 1" > "moving/$number.domain"; done
+echo 'domain west level 8' > moving/west.domain
+timeout 3 sh -c 'cd moving; while mv west.domain sub && mv sub/west.domain .; do :; done' &
+for _ in $(seq 20); do
+  code=0
+  "$PROGRAM" --once moving > out 2> log || code=$?
+  test "$code" = 1
+done
+wait
