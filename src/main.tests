@@ -139,6 +139,17 @@ test "a file's name can't forge a line of the report" with scenarios {
   })
 }
 
+test "an error on something that's called clean doesn't pass for the summary" with scenarios {
+  with_folder(() => {
+    as_operator(() => file_details.make_symlink("operators", "net/clean"))
+    expect check_once().stdout == """
+      ./clean: symbolic links aren't followed, so what this leads to isn't checked
+      not clean: 1 error
+
+      """
+  })
+}
+
 test "a folder that isn't there is refused" with scenarios {
   with_folder(() => {
     expect run_command("nte")
