@@ -25,6 +25,9 @@ pub fn Problem.text(self) -> Text {
   // It's a single line, whatever the file is called.
   claim not result.has('\n')
 
+  // It can't pass for a report's closing line, whatever the file is called.
+  claim not result.starts_with("clean: ") and not result.starts_with("not clean: ")
+
   // The error's own file and line come first.
   claim if @line is some(number) {
     result == printf.replace_control_chars("{@file}:{number}: {@cause.message()}")
