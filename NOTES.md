@@ -36,6 +36,8 @@
 - A symbolic link in the folder is an error whatever it leads to, unless its name begins with a dot.
   The folder itself may be a link.
 - An error about a whole file or subfolder, such as one that can't be read, has no line.
+- An error that would begin as a closing line does, such as one on a subfolder called `clean`, has
+  `./` before its path.
 - A level outside 0 to 7 is a parse error. An endpoint ID that's out of range isn't, unless it's too
   large for 64 bits. Numbers are decimal, and `01` is the same as `1`.
 - A line ends with LF or CR LF. A CR between two words is a parse error, even in a comment, since an

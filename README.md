@@ -59,7 +59,8 @@ A file that doesn't parse gets only its parse errors, and the rules treat it as 
   that couldn't be read gets only the reason.
 - **Printing.** A pass prints a line for each error, in order of file and line, and one that has a
   line begins with its file and line. The closing line begins with `clean: ` exactly when there are
-  none. The pass is logged with its counts, and `--once` exits with 0 or 1 by whether it was clean.
+  none, and no error begins as a closing line does. The pass is logged with its counts, and `--once`
+  exits with 0 or 1 by whether it was clean.
 - **No stale contents.** Each report is made from the latest read of the folder and nothing else,
   or says only that the folder kept changing, if the domains were seen to change during it.
   That read leaves out no domain file or link that its listing found, unless it's hidden, and a

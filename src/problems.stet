@@ -30,13 +30,20 @@ pub fn Problem.text(self) -> Text {
 
   // The error's own file and line come first.
   claim if @line is some(number) {
-    result == printf.replace_control_chars("{@file}:{number}: {@cause.message()}")
+    plain = printf.replace_control_chars("{@file}:{number}: {@cause.message()}")
+    result
+      == if plain.starts_with("clean: ") or plain.starts_with("not clean: ") {
+        "./{plain}"
+      } else {
+        plain
+      }
   }
 
   position = if @line is some(number) { "{@file}:{number}" } else { @file }
 
   // A file's name may have a line break or an escape in it, which could pass for another line.
-  printf.replace_control_chars("{position}: {@cause.message()}")
+  text = printf.replace_control_chars("{position}: {@cause.message()}")
+  if text.starts_with("clean: ") or text.starts_with("not clean: ") { "./{text}" } else { text }
 }
 
 fn Cause.message(self) -> Text {
