@@ -1,3 +1,4 @@
+import tasks
 import ./model
 
 // The lines of the report on these files, each of which is a name and its text.
@@ -72,4 +73,19 @@ test "the errors are exactly the model's" (drafts: List<model.Draft>) {
   for at, draft in drafts { folder_model["{at.zero_pad(6)}.domain"] = draft }
   files = folder_model.map((name, draft) => File { name, contents: :bytes(draft.text().bytes) })
   expect model.ends_with_report_on(validate(files).text(), folder_model)
+}
+
+// The closing line of the report on these files, which has to be made within 64 MB.
+fn closing_line_in_little_memory(files: [(Str, Str)]) -> Text {
+  tasks.isolated(
+    limits: tasks.Limits { memory: 64 << 20 },
+    () => copy report_on(files).last() else "",
+  )
+}
+
+test "a domain with a long name and many associations fits in memory" {
+  var text = "domain {"n".repeat(100_000)} level 1\n"
+  for number in 0..2000 { text.add("association a{number} service s{number}\n") }
+  expect closing_line_in_little_memory([("a", text)])
+    == "clean: 1 domain, 2,000 associations, 2,000 services, 0 endpoints"
 }
