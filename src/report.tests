@@ -89,3 +89,20 @@ test "a domain with a long name and many associations fits in memory" {
   expect closing_line_in_little_memory([("a", text)])
     == "clean: 1 domain, 2,000 associations, 2,000 services, 0 endpoints"
 }
+
+// The long name is written once or twice, and there are many of each part that could copy it.
+test "memory follows the size of the files, whichever name is long" {
+  long = each("inner", "outer", "gold", "vlan")
+  var inner = "domain inner level 1\nassociation gold service vlan inside outer\n"
+  var outer = "domain outer level 2\nassociation gold service vlan\n"
+  for number in 1..=2000 { inner.add("endpoint {number}\n") }
+  for number in 1..=2000 {
+    inner.add("association a{number} service s{number}\n")
+    outer.add("association a{number} service s{number}\n")
+  }
+
+  name = long.repeat(20_000)
+  files = [inner.replace(long, name), outer.replace(long, name)]
+  expect closing_line_in_little_memory([("a", files[0]), ("b", files[1])])
+    == "clean: 2 domains, 4,002 associations, 2,001 services, 2,000 endpoints"
+}
