@@ -5,8 +5,9 @@ import ./domains { Association, Domain, Level, Place }
 import ./problems { Cause, Problem }
 import ./repeats
 
-// An association, with what it takes from its domain.
-pub data Layer { place: Place, domain: Text, level: Level, service: Text, inside: Text? }
+// An association, with what it takes from its domain. The domain's name is borrowed, since it may
+// be long and have many associations.
+pub data Layer { place: Place, domain: Str, level: Level, service: Text, inside: Text? }
 
 fn layer_of(domain: Domain, association: Association) -> Layer {
   Layer {
@@ -44,7 +45,7 @@ pub fn check(domains: [Domain]) -> List<Problem> {
   claim every problem: Problem { result.has(problem) == is_error(problem, domains) }
 
   layers = domains.flat_map(domain => domain.associations.map(each => layer_of(domain, each)))
-  check_ties(layers) + check_nesting(layers)
+  check_ties(layers) + check_nesting(layers, domains)
 }
 
 spec fn have_no_ties(layers: [Layer]) -> Bool {
@@ -124,14 +125,21 @@ pub spec fn is_nesting_error(problem: Problem, layers: [Layer]) -> Bool {
   }
 }
 
-fn check_nesting(layers: [Layer]) -> List<Problem> {
+fn check_nesting(layers: [Layer], domains: [Domain]) -> List<Problem> {
+  proved require layers == layers_of(domains)
   claim result.is_empty() == every inner in layers { is_nested_properly(inner, layers) }
   claim every problem: Problem { result.has(problem) == is_nesting_error(problem, layers) }
 
-  outers = by_domain_and_service(layers)
+  outers = by_domain_and_service(domains)
+  prove every inner in layers {
+    is_nested_properly(inner, layers)
+      == (inner.inside is not some(name)
+        or (lowest_of(layers, name, inner.service) is some(outer) and inner.level < outer.level))
+  }
+
   layers.filter_map(inner => {
     outer_domain = try inner.inside
-    cause: Cause = if outers.get((outer_domain, inner.service)) is some(outer) {
+    cause: Cause = if outers.get(outer_domain)?.get(inner.service) is some(outer) {
       if inner.level < outer.level { return none }
       :level_not_below(inner.level, outer.level, outer.place)
     } else {
@@ -143,22 +151,48 @@ fn check_nesting(layers: [Layer]) -> List<Problem> {
 }
 
 // If two domains have the same name, which is an error of its own, this keeps the lower level.
-fn by_domain_and_service(layers: [Layer]) -> Map<(Text, Text), Layer> {
-  claim every key, kept in result { layers.has(kept) and key == (kept.domain, kept.service) }
-  claim every layer in layers {
-    result.get((layer.domain, layer.service)) is some(kept) and kept.level <= layer.level
+fn by_domain_and_service(domains: [Domain]) -> Map<Text, Map<Text, Layer>> {
+  claim every name: Text, service: Text {
+    result.get(name)?.get(service) == lowest_of(layers_of(domains), name, service)
   }
 
-  claim every key: (Text, Text) { result.get(key) == lowest_of(layers, key.0, key.1) }
+  var lowest = Map<Text, Map<Text, Layer>>()
+  for at, domain in domains {
+    invariant every name: Text, service: Text {
+      lowest.get(name)?.get(service) == lowest_of(layers_of(domains[..at]), name, service)
+    }
 
-  var lowest = Map<(Text, Text), Layer>()
-  for layer in layers {
-    key = (layer.domain, layer.service)
-    if lowest.get(key) is some(kept) and kept.level <= layer.level { continue }
-    lowest[key] = layer
+    spec earlier = layers_of(domains[..at])
+    spec own = domain.associations.map(each => as_layer(domain, each))
+    prove layers_of(domains[..at + 1]) == earlier + own
+    proof { other_domains_keep_their_lowest(earlier, own, domain.name) }
+
+    edit by_service = lowest.get_or_insert(domain.name, Map())
+    for position, association in domain.associations {
+      invariant every service: Text {
+        by_service.get(service) == lowest_of(earlier + own[..position], domain.name, service)
+      }
+
+      if by_service.get(association.service) is some(kept) and kept.level <= domain.level {
+        continue
+      }
+
+      by_service[association.service] = layer_of(domain, association)
+    }
   }
 
   lowest
+}
+
+proof fn other_domains_keep_their_lowest(earlier: [Layer], added: [Layer], domain: Text) {
+  require added.all(layer => layer.domain == domain)
+  claim every name: Text, service: Text {
+    name == domain or lowest_of(earlier + added, name, service) == lowest_of(earlier, name, service)
+  }
+
+  if added.size > 0 {
+    other_domains_keep_their_lowest(earlier, added[..added.size - 1], domain)
+  }
 }
 
 // The harm, stated on the domains as they were written: of two associations on one service, neither

@@ -35,3 +35,14 @@ timeout 60 "$PROGRAM" --once net > out || code=$?
 test "$code" = 1
 test "$(wc -l < out)" = 819001
 test "$(tail -n 1 out)" = 'not clean: 819,000 errors'
+
+# A domain's name is 8 MB long, and mustn't be gone through again for each of its associations.
+mkdir long
+{
+  printf 'domain '
+  head -c 8000000 /dev/zero | tr '\0' n
+  echo ' level 1'
+  seq 200000 | sed 's/.*/association a& service s&/'
+} > long/a.domain
+timeout 20 "$PROGRAM" --once long > out
+echo 'clean: 1 domain, 200,000 associations, 200,000 services, 0 endpoints' | diff - out
