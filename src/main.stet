@@ -75,7 +75,11 @@ fn run(options: Options) -> u8 {
 }
 
 fn main() -> u8 {
+  // A valid command line is always run, and a run that fails never passes for a verdict.
+  claim cli.read<Options> failed or run called
+  claim before run(given) { last cli.read<Options> returned parsed and parsed == given }
   claim every run(_) returned code { result == code }
+  claim every run(_) failed _ { result == 2 }
 
   options = cli.read<Options>("mawatch") catch e { return cli.report(e) }
   run(options) catch e { io.report(2, "mawatch: {e}") }
