@@ -8,7 +8,6 @@ import ./endpoints
 import ./folder { File }
 import ./grammar { Line }
 import ./levels { Layer, as_layer, layers_of }
-import ./names
 import ./problems { Cause, Problem }
 import ./report
 import ./rules

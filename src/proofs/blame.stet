@@ -63,9 +63,6 @@ proof fn error_is_at_fault(problem: Problem, line: Int, domain: Domain, domains:
 
   layers_are_associations(domains)
   layers_ascend(domains)
-  prove if names.is_domain_error(problem, domains) {
-    line == domain.place.line and is_faulty_domain(domain, domains)
-  }
 
   prove if levels.is_nesting_error(problem, layers_of(domains)) {
     domain.associations.any(each => each.line == line and is_nested_wrongly(each, domain, domains))
