@@ -494,8 +494,10 @@ test "--once gives up only if it's the domains that never stop changing" with sc
   with_folder(() => {
     process = start_command("--once net")
     for _ in 0..600 {
+      write_file("net/other", "")  // This mustn't hide the change that follows it.
+      wait(2ms)
       write_file("net/{name}", provider)
-      wait(5ms)
+      wait(3ms)
     }
 
     expect (process.exit_code(), process.stdout())
@@ -508,16 +510,25 @@ test "--once gives up only if it's the domains that never stop changing" with sc
 }
 
 test "when changes that never paused do stop, the report follows at once" with scenarios {
-  count = 2 * each(195..220)  // They stop at around the time when a report is due.
+  set_time_limit(120s)
+  name = each("busy", "provider.domain")
+  count = each(390..=440)  // They stop at around the time when a report is due.
   with_folder(() => {
     process = start_watching()
     for _ in 0..count {
-      write_file("net/provider.domain", provider)
+      write_file("net/{name}", provider)
       wait(5ms)
     }
 
-    remove_file("net/provider.domain")
-    wait(1s)
-    expect process.stdout().ends_with("{provider_is_gone}\nnot clean: 1 error\n")
+    if each(true, false) {
+      remove_file("net/provider.domain")
+      wait(1s)
+      expect process.stdout().ends_with("{provider_is_gone}\nnot clean: 1 error\n")
+    } else {
+      as_operator(() => file_details.make_symlink("operators", "net/more"))
+      wait(1s)
+      expect process.stdout().ends_with("isn't checked\nnot clean: 1 error\n")
+      expect process.stdout().contains("more: ")
+    }
   })
 }
