@@ -8,6 +8,17 @@
 - **May two associations on one service stand side by side at one level,** as two operators' do in
   many real networks? SPEC.md says "strictly increasing", so that's an error here.
 - **SPEC.md gives no file format.** README.md describes the one that was chosen.
+- **Should a domain file have a size limit?** There's none, and each is read whole. A stray 3 GB
+  `.domain` file takes 6 GB of memory, and 10 MB of bad lines takes 1.8 GB. Running out ends the
+  watcher. With a limit, such a file would get one error.
+- **Should a file with a near-miss name be an error?** `east.DOMAIN` and `east.domain.txt` are left
+  out in silence, so the folder may be called clean without them.
+- **Should every symbolic link be an error?** One to a README keeps the folder from being clean. The
+  alternative is to refuse only those that end in `.domain` or lead to a folder.
+- **Should `#` be allowed inside a name?** `service s#old` is a service of its own, and not `s` with
+  a comment, so a tie with `s` goes unseen.
+- **Should a comment be allowed a form feed or a Unicode line separator?** It is, though an editor
+  that shows one as a line break makes the rest of the comment look like a line that counts.
 
 ## Rules that must always hold
 1. A folder is never called clean if an association lists an endpoint ID twice, or has one outside
@@ -32,7 +43,9 @@
 - A quiet folder is read again every 5 seconds, and reported only if it differs. That finds changes
   which Linux doesn't tell of, such as those on a network disk. If the folder can't be watched, a
   warning is logged and these reads carry on.
-- If the folder disappears while it's watched, that's an error on `.` until it comes back.
+- If the folder disappears while it's watched, that's an error on `.` until it comes back. If
+  the working folder was removed too, as with `mawatch .`, a relative name never leads to the new
+  one, so give the whole path.
 - A symbolic link in the folder is an error whatever it leads to, unless its name begins with a dot.
   The folder itself may be a link.
 - An error about a whole file or subfolder, such as one that can't be read, has no line.

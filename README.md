@@ -54,7 +54,8 @@ A file that doesn't parse gets only its parse errors, and the rules treat it as 
   parsed, and the four rules hold. Only the files that parse take part in those rules.
 - **Blame.** In a file that parses, a line has an error exactly when its domain, association or
   endpoint is at fault (src/blame.stet). Each rule that it breaks is reported, with the right ID,
-  name or level, and the right place of whatever it clashes with.
+  name or level, and the right place of whatever it clashes with. That the message shows those
+  correctly is only tested.
 - **Broken files.** A file that doesn't parse gets all of its parse errors and no other error. One
   that couldn't be read gets only the reason.
 - **Printing.** A pass prints a line for each error, in order of file and line, and one that has a
@@ -75,6 +76,7 @@ proofs says that a pass finishes, or that the files fit in memory.
 - The watching: that a change leads to a new read, so that the last report follows the folder, and
   that a change during a read is seen.
 - The wording of the errors, the numbers in the closing line, and that no error is printed twice.
+- That time and memory follow the size of the files, however long a name is.
 
 The tests compare the reports with a plain model while generated edits race the watcher. Scripts try
 the built program with real watches, and on a folder of 950,000 endpoints, which takes about a
