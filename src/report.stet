@@ -145,7 +145,13 @@ pub fn Report.text(self) -> Text {
       + ['\n']
 
   var text = ""
-  for problem in @problems { text.add("{problem.text()}\n") }
+  for at, problem in @problems {
+    // Without this, only the prover's longer search finds the proof.
+    invariant text == @problems[..at].flat_map(done => done.text().bytes + ['\n'])
+
+    text.add("{problem.text()}\n")
+  }
+
   closing_line = if @is_clean() { @summary() } else { @error_count() }
   "{text}{closing_line}\n"
 }
