@@ -1,24 +1,7 @@
 # Notes
 
 ## Open questions about the spec
-- **What makes one association inner and another outer?** SPEC.md gives them no field for it. Here
-  an association may say `inside DOMAIN`, and then its level has to be below that domain's. Where
-  nothing is said, the levels themselves give the order, so only a tie is an error. Two levels that
-  were swapped are therefore caught only if `inside` is written. Should it be required?
-- **May two associations on one service stand side by side at one level,** as two operators' do in
-  many real networks? SPEC.md says "strictly increasing", so that's an error here.
-- **SPEC.md gives no file format.** README.md describes the one that was chosen.
-- **Should a domain file have a size limit?** There's none, and each is read whole. A stray 3 GB
-  `.domain` file takes 6 GB of memory, and 10 MB of bad lines takes 1.8 GB. Running out ends the
-  watcher. With a limit, such a file would get one error.
-- **Should a file with a near-miss name be an error?** `east.DOMAIN` and `east.domain.txt` are left
-  out in silence, so the folder may be called clean without them.
-- **Should every symbolic link be an error?** One to a README keeps the folder from being clean. The
-  alternative is to refuse only those that end in `.domain` or lead to a folder.
-- **Should `#` be allowed inside a name?** `service s#old` is a service of its own, and not `s` with
-  a comment, so a tie with `s` goes unseen.
-- **Should a comment be allowed a form feed or a Unicode line separator?** It is, though an editor
-  that shows one as a line break makes the rest of the comment look like a line that counts.
+None.
 
 ## Rules that must always hold
 1. A folder is never called clean if an association lists an endpoint ID twice, or has one outside
@@ -32,12 +15,17 @@
 6. A domain file that couldn't be read is an error, and is never passed over in silence.
 7. A report never mixes two states of the folder.
 8. The watcher never changes the operators' files.
+9. A folder is never called clean while it has a nearly right file name, a domain file over 16 MiB,
+   or a `#` inside a word outside a comment.
+10. Nothing in a file that's refused for its name or its size helps another file to pass.
 
 ## Other rules that a user would notice
 - A batch of changes ends after 100 ms without one. Changes that never pause still get a report
   about every 2 seconds.
 - A read that overlaps a change is done again, with `--once` too. If a domain file or a subfolder is
-  still changing during the read after 2 seconds, the report is one error on `.` that says so.
+  still changing during the read after 2 seconds, the report is one error on `.` that says so. The
+  same goes for a file with a nearly right name that keeps coming, going or moving, but not for one
+  that's only written to.
 - A change to any file starts a pass, even if the report stays the same, except in `.git`. A write
   to a file that isn't a domain file counts only when it's closed, so the log may be in the folder.
 - A quiet folder is read again every 5 seconds, and reported only if it differs. That finds changes
@@ -55,6 +43,8 @@
   large for 64 bits. Numbers are decimal, and `01` is the same as `1`.
 - A line ends with LF or CR LF. A CR between two words is a parse error, even in a comment, since an
   editor may show it as a line break.
+- A line gets one parse error at most. A stray CR comes first, then a character that isn't printable
+  ASCII, then a `#` inside a word, and then all the others.
 - Lines that are out of place, such as an endpoint above every association, are reported only once
   each line of the file can be read.
 - A repeat is blamed on the later use, in order of path and then line, and names the first.
