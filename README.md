@@ -35,7 +35,8 @@ and names that begin with a dot, are left out.
 
 A level is from 0 to 7. `inside DOMAIN` is optional, and says that this association is nested in
 that domain's association on the same service. A name is one word of printable ASCII, and case
-matters. Indentation doesn't. A word that begins with `#` starts a comment.
+matters. Indentation doesn't. A word that begins with `#` starts a comment, which may hold more of
+them. A `#` inside any word before the comment, as in `service s#old`, is a parse error.
 
 ## The rules
 - Endpoint IDs are from 1 to 8191, and none appears twice in an association.

@@ -89,6 +89,7 @@ pub spec fn meaning_of(line: [u8]) -> Meaning {
   if line.trim().has('\r') { return :bad(:bare_carriage_return) }
   words = words_in(line)
   if not are_printable(words) { return :bad(:not_ascii) }
+  if words.any(word => word.has('#')) { return :bad(:hash_in_word) }
   if words.size == 0 { return :blank }
   if words[0] == "domain" { return domain_line(words) }
   if words[0] == "association" { return association_line(words) }

@@ -17,7 +17,15 @@ type Ids = List<Id> where it.size <= 3
 type Associations = List<Association> where it.size <= 2
 
 pub data Association { name: Name, service: Name, inside: DomainName?, ids: Ids }
-pub data Draft { name: DomainName, level: Level, associations: Associations, is_broken: Bool }
+pub data Draft { name: DomainName, level: Level, associations: Associations, bad_line: BadLine? }
+
+// A last line that keeps a file from parsing.
+pub table BadLine | words: Str {
+  unknown_keyword | "oops"
+  hash_in_word    | "association spare service one#old"
+}
+
+fn Draft.is_broken(self) -> Bool { @bad_line is not none }
 
 // Each association takes four lines, whatever it has, so its line follows from its position.
 fn line_of(position: Int) -> Int { 2 + 4 * position }
@@ -31,7 +39,7 @@ pub fn Draft.text(self) -> Text {
     text.add("\n".repeat(3 - each.ids.size))
   }
 
-  if @is_broken { text + "oops\n" } else { text }
+  if @bad_line is some(bad) { "{text}{bad.words}\n" } else { text }
 }
 
 // The file and line of each error that a folder of these files has, in the order of the report.
@@ -46,10 +54,12 @@ pub fn expected_errors(folder: Map<Text, Draft>) -> List<Text> {
 
 fn faulty_lines(folder: Map<Text, Draft>, file: Str) -> List<Int> {
   draft = folder[file]
-  if draft.is_broken { return [line_of(draft.associations.size)] }
+  if draft.is_broken() { return [line_of(draft.associations.size)] }
 
   var lines = List<Int>()
-  if folder.any((path, other) => path < file and not other.is_broken and other.name == draft.name) {
+  if folder.any(
+    (path, other) => path < file and not other.is_broken() and other.name == draft.name
+  ) {
     lines.push(1)
   }
 
@@ -62,7 +72,7 @@ fn faulty_lines(folder: Map<Text, Draft>, file: Str) -> List<Int> {
     var is_tied = false, outer_levels = List<Int>()
     for path, other in folder {
       for other_position, neighbor in other.associations {
-        if other.is_broken or neighbor.service != association.service { continue }
+        if other.is_broken() or neighbor.service != association.service { continue }
         is_earlier = path < file or (path == file and other_position < position)
         if is_earlier and other.level == draft.level { is_tied = true }
         if association.inside == other.name { outer_levels.push(other.level) }

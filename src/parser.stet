@@ -7,6 +7,7 @@ import ./grammar { Line, Meaning, Mistake }
 pub table SyntaxError     | message: Str {
   bare_carriage_return    | "a line must end with LF or CR LF, and not with CR alone"
   not_ascii               | "only a comment may have characters other than printable ASCII"
+  hash_in_word            | "`#` can't be inside a word; put a space before a comment"
   unknown_keyword         | "expected `domain`, `association` or `endpoint`"
   bad_domain              | "expected `domain NAME level LEVEL`"
   bad_level               | "the level must be a number from 0 to 7"
@@ -100,7 +101,11 @@ fn parse_line(text: [u8]) -> Statement? {
   // An editor may show a CR as a line break. A comment would then hide the lines that follow it.
   if text.trim().has('\r') { fail SyntaxError.bare_carriage_return }
 
-  match words_before_comment(text) {
+  // `s#old` may be meant as `s` and a comment, so it can't be taken for a name of its own.
+  words = words_before_comment(text)
+  if words.any(word => word.has('#')) { fail SyntaxError.hash_in_word }
+
+  match words {
     [] => none
     ["domain", name, "level", level] => :domain(name, parse_level(level))
     ["domain", ..] => fail SyntaxError.bad_domain

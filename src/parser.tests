@@ -5,7 +5,7 @@ const sample = """
   association gold service vlan-100 inside provider  # since May
     endpoint 1
     endpoint 9000
-  association silver service vlan#200
+  association silver service vlan-200
   """
 
 fn errors_in(contents: [u8]) -> List<(Int, SyntaxError)> {
@@ -22,7 +22,7 @@ test "a file gives its domain, with the line of each part" {
     endpoints: [Endpoint { line: 5, id: 1 }, Endpoint { line: 6, id: 9000 }],
   }
 
-  silver = Association { line: 7, name: "silver", service: "vlan#200" }
+  silver = Association { line: 7, name: "silver", service: "vlan-200" }
   place = Place { file: "a.domain", line: 2 }
   expect parse("a.domain", sample)
     == :valid(Domain { place, name: "east", level: 2, associations: [gold, silver] })
@@ -54,6 +54,19 @@ test errors_in {
   "\nassociation a service s"          => [(2, :no_domain)]
   "domain a level 1\ndomain b level 2" => [(2, :second_domain)]
   "domain a level 1\nendpoint 1"       => [(2, :endpoint_without_parent)]
+}
+
+test "a `#` anywhere in a word but its start is an error" {
+  line = "association gold service vlan inside provider"
+  at = each(0..=45)
+  if at > 0 and line[at - 1] != ' ' {
+    expect errors_in("domain a level 1\n{line[..at]}#{line[at..]}") == [(2, :hash_in_word)]
+  }
+}
+
+test "a character that isn't ASCII outranks a `#` in an earlier word, unless it's in a comment" {
+  expect errors_in("domain a#b level é") == [(1, :not_ascii)]
+  expect errors_in("domain a#b level 1 #é") == [(1, :hash_in_word)]
 }
 
 test "every bad line is reported, and the lines below it aren't blamed" {

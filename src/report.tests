@@ -68,6 +68,50 @@ test "the outer domain has to monitor the same service, in a file that parses" {
     == [missing, "b:3: expected `endpoint ID`", "not clean: 2 errors"]
 }
 
+const provider = "domain provider level 4\nassociation gold service s\n  endpoint 1\n  endpoint 2\n"
+
+const hash_in_word = "`#` can't be inside a word; put a space before a comment"
+
+test "a `#` in a service's name doesn't hide a tie" {
+  east = "domain east level 4\nassociation gold service s#old\n  endpoint 1\n"
+  expect report_on([("east.domain", east), ("provider.domain", provider)])
+    == ["east.domain:2: {hash_in_word}", "not clean: 1 error"]
+}
+
+test "a comment may hold more `#`s" {
+  east = """
+    #a#b
+    domain east level 2 # ticket#12
+    association gold service s inside provider #old#er
+      endpoint 1\t#spare
+      endpoint 2 ##
+    """
+  expect report_on([("east.domain", east), ("provider.domain", provider)])
+    == ["clean: 2 domains, 2 associations, 1 service, 4 endpoints"]
+}
+
+test "only a CR or a character that isn't ASCII outranks a `#` inside a word" {
+  east = """
+    domain east#2 level 9
+    association gold service s#
+      endpoint 1#spare
+      endpoint 2#é
+      endpoint 3#a\rb
+      endpont#4
+      endpoint 5#x # é
+    """
+  expect report_on([("east.domain", east)]) == [
+    "east.domain:1: {hash_in_word}",
+    "east.domain:2: {hash_in_word}",
+    "east.domain:3: {hash_in_word}",
+    "east.domain:4: only a comment may have characters other than printable ASCII",
+    "east.domain:5: a line must end with LF or CR LF, and not with CR alone",
+    "east.domain:6: {hash_in_word}",
+    "east.domain:7: {hash_in_word}",
+    "not clean: 7 errors",
+  ]
+}
+
 test "the errors are exactly the model's" (drafts: List<model.Draft>) {
   var folder_model = Map<Text, model.Draft>()
   for at, draft in drafts { folder_model["{at.zero_pad(6)}.domain"] = draft }
