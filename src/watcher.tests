@@ -1,3 +1,8 @@
+import io
+import system { Disks, FakeDisk }
+import unix { FakeWatch }
+import ./report
+
 fn changed_by(kind: unix.ChangeKind, name: Str, is_folder: Bool = false) -> Changed {
   Changed.by(unix.Change { id: 1, kind, name: name.bytes, is_folder })
 }
@@ -9,4 +14,64 @@ test "a subfolder that moves may take domain files with it, unless it's hidden" 
 
 test "when the watch may have missed a change, the domains count as changed" {
   expect changed_by(each(:events_lost, :watch_ended), "") == :domains
+}
+
+// An operator who keeps the file `name` out of every listing. Just before its subfolder is listed,
+// they save notes.txt, and then move the file to the other subfolder.
+type Dodger { name: Text }
+
+Dodger is Fs {
+  fn list_with_stat(self, at: system.At) -> Fs.list_with_stat {
+    if Fs.list_with_stat(at) is :ok(entries) and entries.any(entry => entry.name == @name) {
+      dodge(@name) catch e { panic("the operator's change failed: {e}") }
+    }
+
+    Fs.list_with_stat(at)
+  }
+
+  forward begin, read, write, list, stat_path, prefetch, mkdir, mkdir_above, rename, remove
+}
+
+fn dodge(name: Str) {
+  net = io.Folder.open_to_edit("net")
+  (source, target) = if net.exists("a/{name}") { ("a", "b") } else { ("b", "a") }
+  io.open_to_write("net/notes.txt").close()
+  net.rename("{source}/{name}", "{target}/{name}", durable: false)
+}
+
+// Tells of the changes in order, but one at a time and a millisecond apart.
+type SlowWatch { untold: List<unix.Change> = [] }
+
+SlowWatch is Watch {
+  fn open(edit self) -> Watch.open {
+    @untold.clear()
+    Watch.open()
+  }
+
+  fn read(edit self, watcher: unix.Watcher) -> Watch.read {
+    if tasks.sleep(1ms) is not :woke { return :timed_out }
+    if @untold.is_empty() {
+      match Watch.read(watcher) {
+        :ok(changes) => @untold = changes
+        other => return other
+      }
+    }
+
+    :ok([@untold.remove(0)])
+  }
+
+  forward add, add_tree, remove, close
+}
+
+// The two reads agree, so only the watch can show that they're wrong.
+test "a faulty file that dodges both reads isn't missed, though word of another file comes first"
+    with Fs, Disk, FileInfo, FileControl, Disks = FakeDisk.new(), Watch = FakeWatch.new() {
+  name = "west.domain"
+  Fs.files["net/a/{name}"] = copy "domain west level 8".bytes
+  Fs.folders["net/b"] = true
+  with Fs = Dodger { name }, Watch = SlowWatch {} {
+    expect folder.read("net").is_empty()
+    expect report.validate(read_once("net")).text()
+      == ".: kept changing while it was read, so it isn't checked\nnot clean: 1 error\n"
+  }
 }
