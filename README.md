@@ -23,8 +23,12 @@ isn't. The exit code is 2 for a wrong command line, a folder that can't be opene
 a report that can't be printed.
 
 ## Domain files
-Every file whose name ends in `.domain` holds one domain, and may be in a subfolder. Other files,
-and names that begin with a dot, are left out.
+Every file whose name ends in `.domain` holds one domain, and may be in a subfolder.
+
+A name that's nearly right is an error, and its file isn't read. That's one that doesn't end in
+`.domain`, but ends in `.domain` or `.domain.txt` when ASCII case is ignored, such as `east.DOMAIN`.
+Other files, such as `east.domain.bak`, and names that begin with a dot, are left out. A subfolder
+is entered whatever its ending.
 
     # The eastern operator's part of the provider's network.
     domain east level 2
@@ -44,7 +48,8 @@ them. A `#` inside any word before the comment, as in `service s#old`, is a pars
 - An association that's `inside` another has the lower level, and the other has to exist.
 - No two domains share a name, and nor do two associations of a domain.
 
-A file that doesn't parse gets only its parse errors, and the rules treat it as absent.
+A file that doesn't parse gets only its parse errors, and the rules treat it as absent. They do the
+same with a file that's refused for its name.
 
 ## What's proved, and what's tested
 **Proved,** for any contents of the files:

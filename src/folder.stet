@@ -4,7 +4,11 @@ import system { FsError }
 
 // `name` is a path below the folder, and "." is the folder itself.
 pub data File { name: Text, contents: Contents }
-pub type Contents = bytes(List<u8>) | unreadable(FsError)
+
+pub type Contents =
+  | bytes(List<u8>)
+  | unreadable(FsError)
+  | misnamed  // Its name is nearly that of a domain file, so it wasn't read.
 
 // No name appears twice, and they ascend.
 pub spec fn are_in_order(files: [File]) -> Bool {
@@ -13,21 +17,38 @@ pub spec fn are_in_order(files: [File]) -> Bool {
   }
 }
 
-// Each link and each domain file among these entries is in `files`, unless it's hidden.
+spec fn is_nearly_right(name: [u8]) -> Bool {
+  not name.ends_with(".domain")
+    and (name.lower_ascii().ends_with(".domain") or name.lower_ascii().ends_with(".domain.txt"))
+}
+
+// Each link, domain file and misnamed file among these entries is in `files`, unless it's hidden.
 spec fn are_all_in(entries: [io.Entry], files: [File]) -> Bool {
   every entry in entries {
     if entry.name.parts('/').all(part => not part.starts_with(".")) {
       match entry.stat.kind {
         :folder => true
         :link => files.has(File { name: entry.name, contents: :unreadable(:link) })
+        _ if is_nearly_right(entry.name) =>
+          files.has(File { name: entry.name, contents: :misnamed })
         else => not entry.name.ends_with(".domain") or files.any(file => file.name == entry.name)
       }
     }
   }
 }
 
-// Returns the domain files below `top`, sorted by name. Whatever might hide one, such as a link or
-// a subfolder that can't be listed, is returned as unreadable, so that it's never passed over.
+// Only a domain file has bytes for the rules to see, and only a nearly right name is refused.
+spec fn is_judged_rightly(file: File) -> Bool {
+  match file.contents {
+    :bytes(_) => file.name.ends_with(".domain")
+    :misnamed => is_nearly_right(file.name)
+    :unreadable(_) => true
+  }
+}
+
+// Returns the domain files below `top`, sorted by name. Whatever might hide one, such as a link, a
+// nearly right name or a subfolder that can't be listed, is returned too, so that it's never passed
+// over.
 pub fn read(top: Path) -> List<File> {
   claim every later in 0..result.size {
     every earlier in 0..later { result[earlier].name <= result[later].name }
@@ -36,6 +57,8 @@ pub fn read(top: Path) -> List<File> {
   // Nothing that the walk found is left out, and a failure of the walk is never passed over.
   claim any io.Folder.walk(_, _, _, _) returned entries { are_all_in(entries, result) }
     or result.any(file => file.name == "." and file.contents is :unreadable(_))
+
+  claim every file in result { is_judged_rightly(file) }
 
   var files = List<File>()
   add_files(top, edit files) catch e {
@@ -50,6 +73,8 @@ fn add_files(top: Path, edit files: List<File>) {
   claim if succeeds {
     any io.Folder.walk(_, _, _, _) returned entries { are_all_in(entries, files) }
   }
+
+  claim if (old files).is_empty() { files.all(file => is_judged_rightly(file)) }
 
   folder = io.Folder.open_to_read(top)
   entries = folder.walk(
@@ -66,11 +91,20 @@ fn add_files(top: Path, edit files: List<File>) {
     } else if is_domain_file(entry.name) {
       contents: Contents = (:bytes(folder.read(entry.name))) catch e { :unreadable(e.reason) }
       files.push(File { name: entry.name, contents })
+    } else if is_misnamed(entry.name) {
+      files.push(File { name: entry.name, contents: :misnamed })
     }
   }
 }
 
 pub fn is_domain_file(name: [u8]) -> Bool { name.ends_with(".domain") }
+
+// Such as east.DOMAIN, or east.domain.txt as some editors save it.
+pub fn is_misnamed(name: [u8]) -> Bool {
+  lowercase = name.lower_ascii()
+  not is_domain_file(name)
+    and (lowercase.ends_with(".domain") or lowercase.ends_with(".domain.txt"))
+}
 
 // This covers .git, and the lock and swap files of editors.
 pub fn is_hidden(name: [u8]) -> Bool { name.split('/').any(part => part.starts_with(".")) }

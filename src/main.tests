@@ -91,6 +91,55 @@ test "other files and hidden ones are left out" with scenarios {
   })
 }
 
+const misnamed = "isn't checked, since its name doesn't end in `.domain`"
+
+test "a file with a nearly right name gets one error, in the usual order" with scenarios {
+  with_folder(() => {
+    write_file("net/east.DOMAIN", east)
+    write_file("net/north.Domain.TXT", "")
+    write_file("net/sub/west.domain.txt", "not a domain\n")
+    write_file("net/r.domain", "domain r level 1\nassociation a service t\n  endpoint 0\n")
+    as_operator(() => file_details.chmod("net/east.DOMAIN", 0))  // It isn't read.
+    expect check_once() == CommandResult {
+      exit_code: 1,
+      stdout: """
+        east.DOMAIN: {misnamed}
+        north.Domain.TXT: {misnamed}
+        r.domain:3: endpoint ID 0 is outside 1 to 8191
+        sub/west.domain.txt: {misnamed}
+        not clean: 4 errors
+
+        """,
+      stderr: "warn: validated files=6 errors=4\n",
+    }
+  })
+}
+
+test "other endings, hidden names and subfolders aren't nearly right" with scenarios {
+  with_folder(() => {
+    as_operator(() => io.rename("net/operators", "net/old.DOMAIN"))
+    for name in [
+      "old.DOMAIN/notes.txt", "provider.domain.bak", "provider.domain~", ".provider.DOMAIN",
+      ".drafts/a.domain.txt", "domain.txt", "a.domain.txt.txt", "a.domain.txt.d/b", "a.DOMAİN",
+    ] {
+      write_file("net/{name}", provider)
+    }
+
+    expect check_once().stdout == clean
+  })
+}
+
+test "a link with a nearly right name gets only the error for a link" with scenarios {
+  with_folder(() => {
+    as_operator(() => file_details.make_symlink("provider.domain", "net/more.DOMAIN"))
+    expect check_once().stdout == """
+      more.DOMAIN: symbolic links aren't followed, so what this leads to isn't checked
+      not clean: 1 error
+
+      """
+  })
+}
+
 test "a domain file is found however deep it is, and whatever its folder is called" with scenarios {
   name = each("a/b/c/d/e/f/g/h.domain", "v1.2/a.domain", "old.domain/a.domain", "my site/é.domain")
   with_folder(() => {
@@ -209,6 +258,21 @@ test "what a broken file said earlier doesn't help another to pass" with scenari
     expect printed_after(process, () => write_file("net/provider.domain", "{provider}\nendpoint"))
       == "{provider_is_gone}\nprovider.domain:5: expected `endpoint ID`\nnot clean: 2 errors\n"
     expect printed_after(process, () => write_file("net/provider.domain", provider)) == clean
+  })
+}
+
+test "a file that's misnamed helps no other to pass, until its name is mended" with scenarios {
+  name = each("provider.domain.txt", "provider.DOMAIN")
+  with_folder(() => {
+    process = start_watching()
+    expect printed_after(
+      process,
+      () => as_operator(() => io.rename("net/provider.domain", "net/{name}")),
+    ) == "{provider_is_gone}\n{name}: {misnamed}\nnot clean: 2 errors\n"
+    expect printed_after(
+      process,
+      () => as_operator(() => io.rename("net/{name}", "net/provider.domain")),
+    ) == clean
   })
 }
 
@@ -338,6 +402,7 @@ table Slot | path: Str {
   first    | "a.domain"
   second   | "b.domain"
   nested   | "sub/c.domain"
+  misnamed | "a.domain.txt"
 }
 
 type Edit = write(Slot, model.Draft) | remove(Slot) | rename(Slot, Slot) | remove_subfolder
@@ -435,8 +500,9 @@ test "--once doesn't miss a faulty file that's moved while it reads" with scenar
 
 // Whatever changed meanwhile, the verdict has to be true of a folder that really existed.
 test "--once reports the folder before an edit or after it, and never a mix" (
-  start: [model.Draft; 3],
+  start: [model.Draft; 4],
   change: Edit,
+  has_misnamed: Bool,
   can_watch: Bool,
 ) with scenarios {
   set_time_limit(120s)
@@ -450,6 +516,7 @@ test "--once reports the folder before an edit or after it, and never a mix" (
     loop {
       var before = Map<Text, model.Draft>()
       for at, slot in Slot.all { apply(:write(slot, start[at]), edit before) }
+      if not has_misnamed { apply(:remove(:misnamed), edit before) }
       (checked, edited) = sim.pause_at_file_operation(
         operation,
         1m,

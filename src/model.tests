@@ -42,11 +42,19 @@ pub fn Draft.text(self) -> Text {
   if @bad_line is some(bad) { "{text}{bad.words}\n" } else { text }
 }
 
-// The file and line of each error that a folder of these files has, in the order of the report.
+// The file and any line of each error that a folder of these files has, in the order of the report.
+// A name that doesn't end in .domain has to be nearly right.
 pub fn expected_errors(folder: Map<Text, Draft>) -> List<Text> {
+  var checked = copy folder
+  checked.retain((file, _) => file.ends_with(".domain"))
+
   var errors = List<Text>()
   for file in folder.keys().sorted() {
-    for line in faulty_lines(folder, file).sorted() { errors.push("{file}:{line}") }
+    if checked.has(file) {
+      for line in faulty_lines(checked, file).sorted() { errors.push("{file}:{line}") }
+    } else {
+      errors.push(file)
+    }
   }
 
   errors

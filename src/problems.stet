@@ -11,6 +11,7 @@ pub spec fn Problem.is_at(self, file: Str, line: Int) -> Bool { @file == file an
 
 pub type Cause =
   | unreadable(FsError)
+  | misnamed
   | syntax(SyntaxError)
   | id_out_of_range(id: Int)
   | repeated_id(id: Int, first_line: Int)
@@ -51,6 +52,7 @@ fn Cause.message(self) -> Text {
     :unreadable(:link) => "symbolic links aren't followed, so what this leads to isn't checked"
     :unreadable(:changed) => "kept changing while it was read, so it isn't checked"
     :unreadable(reason) => "can't be read: {reason}"
+    :misnamed => "isn't checked, since its name doesn't end in `.domain`"
     :syntax(error) => error.message
     :id_out_of_range(id) => "endpoint ID {id} is outside 1 to 8191"
     :repeated_id(id, first_line) =>

@@ -29,11 +29,12 @@ pub spec fn is_written_in(domain: Domain, file: File) -> Bool {
     and grammar.lines_of(domain) == grammar.lines_in(contents)
 }
 
-// The problem says why this file couldn't be read, or is one of its parse errors.
+// The problem says why this file wasn't read, or is one of its parse errors.
 pub spec fn is_file_error(problem: Problem, file: File) -> Bool {
   match file.contents {
     :unreadable(reason) => problem
       == Problem { file: file.name, line: none, cause: :unreadable(reason) }
+    :misnamed => problem == Problem { file: file.name, line: none, cause: :misnamed }
     :bytes(contents) => any mistake in grammar.mistakes_in(contents) {
       problem.is_at(file.name, mistake.line) and problem.cause == :syntax(mistake.error)
     }
@@ -126,6 +127,7 @@ fn load(file: File) -> Loaded {
   match file.contents {
     :unreadable(reason) =>
       :rejected([Problem { file: file.name, line: none, cause: :unreadable(reason) }])
+    :misnamed => :rejected([Problem { file: file.name, line: none, cause: :misnamed }])
     :bytes(contents) => match parser.parse(file.name, contents) {
       :valid(domain) => :domain(domain)
       :invalid(bad_lines) => :rejected(bad_lines.map(bad => {

@@ -124,7 +124,7 @@ fn Changes.gather(edit self, time: Duration, until: Changed) -> Changed {
   }
 }
 
-// `domains` covers the folders too, since they may hold domain files.
+// `domains` covers the folders too, since they may hold domain files, and the misnamed files.
 table Changed | rank: Int {
   nothing     | 0
   other_files | 1
@@ -133,9 +133,12 @@ table Changed | rank: Int {
 
 fn Changed.by(change: unix.Change) -> Changed {
   if change.kind is :events_lost | :watch_ended { return :domains }
-  if not folder.is_hidden(change.name)
-      and (change.is_folder or folder.is_domain_file(change.name)) {
-    return :domains
+  if not folder.is_hidden(change.name) {
+    if change.is_folder or folder.is_domain_file(change.name) { return :domains }
+
+    // A misnamed file isn't read, so all that matters is whether it's there.
+    comes_or_goes = change.kind is :created | :removed | :moved_away | :moved_here
+    if comes_or_goes and folder.is_misnamed(change.name) { return :domains }
   }
 
   // Other files count only when they're closed. This program's own log may be one of them, and each

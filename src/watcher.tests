@@ -12,6 +12,13 @@ test "a subfolder that moves may take domain files with it, unless it's hidden" 
   expect changed_by(:moved_away, ".cache", is_folder: true) == :other_files
 }
 
+test "a misnamed file counts with the domains when it comes or goes, but not when it's written" {
+  expect changed_by(each(:created, :removed, :moved_away, :moved_here), "a/b.DOMAIN") == :domains
+  expect changed_by(:created, ".b.DOMAIN") == :other_files
+  expect changed_by(:closed_after_write, "b.DOMAIN") == :other_files
+  expect changed_by(:written, "b.DOMAIN") == :nothing
+}
+
 test "when the watch may have missed a change, the domains count as changed" {
   expect changed_by(each(:events_lost, :watch_ended), "") == :domains
 }
@@ -66,7 +73,7 @@ SlowWatch is Watch {
 // The two reads agree, so only the watch can show that they're wrong.
 test "a faulty file that dodges both reads isn't missed, though word of another file comes first"
     with Fs, Disk, FileInfo, FileControl, Disks = FakeDisk.new(), Watch = FakeWatch.new() {
-  name = "west.domain"
+  name = each("west.domain", "west.DOMAIN", "west.domain.txt")
   Fs.files["net/a/{name}"] = copy "domain west level 8".bytes
   Fs.folders["net/b"] = true
   with Fs = Dodger { name }, Watch = SlowWatch {} {
