@@ -23,7 +23,8 @@ isn't. The exit code is 2 for a wrong command line, a folder that can't be opene
 a report that can't be printed.
 
 ## Domain files
-Every file whose name ends in `.domain` holds one domain, and may be in a subfolder.
+Every file whose name ends in `.domain` holds one domain, and may be in a subfolder. It may have
+16 MiB (16,777,216 bytes) at most, and a larger one is an error.
 
 A name that's nearly right is an error, and its file isn't read. That's one that doesn't end in
 `.domain`, but ends in `.domain` or `.domain.txt` when ASCII case is ignored, such as `east.DOMAIN`.
@@ -49,7 +50,7 @@ them. A `#` inside any word before the comment, as in `service s#old`, is a pars
 - No two domains share a name, and nor do two associations of a domain.
 
 A file that doesn't parse gets only its parse errors, and the rules treat it as absent. They do the
-same with a file that's refused for its name.
+same with a file that's refused for its name or its size.
 
 ## What's proved, and what's tested
 **Proved,** for any contents of the files:

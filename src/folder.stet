@@ -2,6 +2,8 @@
 import io
 import system { FsError }
 
+const max_file_bytes = 16 << 20
+
 // `name` is a path below the folder, and "." is the folder itself.
 pub data File { name: Text, contents: Contents }
 
@@ -37,10 +39,10 @@ spec fn are_all_in(entries: [io.Entry], files: [File]) -> Bool {
   }
 }
 
-// Only a domain file has bytes for the rules to see, and only a nearly right name is refused.
+// The rules see only domain files within the limit, and only a nearly right name is refused.
 spec fn is_judged_rightly(file: File) -> Bool {
   match file.contents {
-    :bytes(_) => file.name.ends_with(".domain")
+    :bytes(contents) => file.name.ends_with(".domain") and contents.size <= 16_777_216
     :misnamed => is_nearly_right(file.name)
     :unreadable(_) => true
   }
@@ -59,6 +61,9 @@ pub fn read(top: Path) -> List<File> {
     or result.any(file => file.name == "." and file.contents is :unreadable(_))
 
   claim every file in result { is_judged_rightly(file) }
+
+  // No other file is read, and the limit is exactly README.md's.
+  claim before io.Folder.read(_, name, limit) { name.ends_with(".domain") and limit == 16_777_216 }
 
   var files = List<File>()
   add_files(top, edit files) catch e {
@@ -89,7 +94,10 @@ fn add_files(top: Path, edit files: List<File>) {
     if entry.stat.kind is :link {
       files.push(File { name: entry.name, contents: :unreadable(:link) })
     } else if is_domain_file(entry.name) {
-      contents: Contents = (:bytes(folder.read(entry.name))) catch e { :unreadable(e.reason) }
+      contents: Contents = (:bytes(folder.read(entry.name, max_bytes: max_file_bytes))) catch e {
+        :unreadable(e.reason)
+      }
+
       files.push(File { name: entry.name, contents })
     } else if is_misnamed(entry.name) {
       files.push(File { name: entry.name, contents: :misnamed })

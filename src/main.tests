@@ -276,6 +276,24 @@ test "a file that's misnamed helps no other to pass, until its name is mended" w
   })
 }
 
+test "a file that's too large helps no other to pass, until it's cut down" with scenarios {
+  with_folder(() => {
+    process = start_watching()
+    write_file("large", "{provider} #")
+    expect printed_after(process, () => as_operator(() => {
+      io.open_to_write("large").resize(16_777_217)
+      io.rename("large", "net/provider.domain")
+    })) == """
+      {provider_is_gone}
+      provider.domain: isn't checked, since it's larger than 16 MiB
+      not clean: 2 errors
+
+      """
+
+    expect printed_after(process, () => write_file("net/provider.domain", provider)) == clean
+  })
+}
+
 test "a batch of changes gets one report, with none of its passing errors" with scenarios {
   with_folder(() => {
     expect printed_after(start_watching(), () => {

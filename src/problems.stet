@@ -51,6 +51,7 @@ fn Cause.message(self) -> Text {
   match self {
     :unreadable(:link) => "symbolic links aren't followed, so what this leads to isn't checked"
     :unreadable(:changed) => "kept changing while it was read, so it isn't checked"
+    :unreadable(:too_large) => "isn't checked, since it's larger than 16 MiB"
     :unreadable(reason) => "can't be read: {reason}"
     :misnamed => "isn't checked, since its name doesn't end in `.domain`"
     :syntax(error) => error.message

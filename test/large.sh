@@ -46,3 +46,22 @@ mkdir long
 } > long/a.domain
 timeout 20 "$PROGRAM" --once long > out
 echo 'clean: 1 domain, 200,000 associations, 200,000 services, 0 endpoints' | diff - out
+
+# A domain file may have 16 MiB, and not a byte more.
+mkdir big
+{
+  printf 'domain big level 1\n#'
+  head -c 16777216 /dev/zero | tr '\0' x
+} | head -c 16777216 > big/big.domain
+timeout 20 "$PROGRAM" --once big > out
+echo 'clean: 1 domain, 0 associations, 0 services, 0 endpoints' | diff - out
+
+# The larger file is sparse. There isn't the time to read it, or the memory to hold it.
+for size in 16777217 1T; do
+  truncate -s "$size" big/big.domain
+  code=0
+  timeout 20 "$PROGRAM" --once big > out || code=$?
+  test "$code" = 1
+  printf '%s\n' "big.domain: isn't checked, since it's larger than 16 MiB" 'not clean: 1 error' |
+    diff - out
+done

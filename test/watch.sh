@@ -51,6 +51,13 @@ expect_report 4 'east.domain:2: service s is already monitored at level 2, by a/
 mv net/a moved-away
 expect_report 4 "$clean"
 
+# A 3 GB file is one error for as long as it's there. It's sparse, so it takes no room on the disk.
+truncate -s 3G big.domain
+mv big.domain net
+expect_report 4 "big.domain: isn't checked, since it's larger than 16 MiB" 'not clean: 1 error'
+rm net/big.domain
+expect_report 4 "$clean"
+
 # Linux tells of neither of these: a write through a hard link, and a link that's repointed.
 ln net/east.domain other-name
 sleep 1
