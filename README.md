@@ -58,7 +58,8 @@ same with a file that's refused for its name or its size.
   in full. Otherwise its domain has just what its lines say, so no association or endpoint is
   dropped, added, changed, or put under the wrong parent or line.
 - **Clean means clean.** A report is clean exactly when every file that was found could be read and
-  parsed, and the four rules hold. Only the files that parse take part in those rules.
+  parsed, and the four rules hold. Only the files that parse take part in those rules. No file in a
+  clean folder has a `#` inside a word outside a comment.
 - **Blame.** In a file that parses, a line has an error exactly when its domain, association or
   endpoint is at fault (src/blame.stet). Each rule that it breaks is reported, with the right ID,
   name or level, and the right place of whatever it clashes with. That the message shows those

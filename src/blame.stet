@@ -155,3 +155,24 @@ pub proof fn clean_files_have_good_ids(files: [File], file: File) {
     domain.associations.flat_map(each => grammar.lines_of_association(each)),
   )
 }
+
+// Wherever a `#` is inside a word of this line, an earlier word or this one began a comment.
+spec fn has_no_stray_hash(line: [u8]) -> Bool {
+  words = line.word_list()
+  every at, word in words {
+    if word.has('#') {
+      any start in 0..=at { words[start].starts_with("#") }
+    }
+  }
+}
+
+// The harm of a `#`, stated on a file's own bytes. `text` is what follows any byte-order mark.
+pub proof fn clean_files_have_no_stray_hash(files: [File], file: File, text: [u8]) {
+  require report.validate(files).is_clean(), files.has(file)
+  require file.contents is :bytes(contents)
+    and text == if contents.starts_with([0xef, 0xbb, 0xbf]) { contents[3..] } else { contents }
+
+  claim every line in text.parts('\n') { has_no_stray_hash(line) }
+
+  readable_lines_have_no_stray_hash(text.parts('\n'))
+}

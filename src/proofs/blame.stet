@@ -209,3 +209,12 @@ proof fn valid_ids_are_written_well(associations: [Association]) {
     grammar.lines_of_association(last),
   )
 }
+
+proof fn readable_lines_have_no_stray_hash(texts: [[u8]]) {
+  require grammar.unreadable(grammar.numbered(texts)).is_empty()
+  claim every text in texts { has_no_stray_hash(text) }
+
+  last = texts.last() else return
+  readable_lines_have_no_stray_hash(texts[..texts.size - 1])
+  prove has_no_stray_hash(last) by { unfold grammar.meaning_of(last) 1 }
+}
