@@ -65,15 +65,19 @@ same with a file that's refused for its name or its size.
   name or level, and the right place of whatever it clashes with. That the message shows those
   correctly is only tested.
 - **Broken files.** A file that doesn't parse gets all of its parse errors and no other error. One
-  that couldn't be read gets only the reason.
+  that was refused or couldn't be read gets only the reason.
+- **Refused files.** A file with a nearly right name isn't read and keeps the folder from being
+  clean, and no other file is refused for its name. Each read is limited to exactly 16 MiB, and the
+  rules never see more than that of a file. That a larger file is refused, and not cut short, is
+  only tested.
 - **Printing.** A pass prints a line for each error, in order of file and line, and one that has a
   line begins with its file and line. The closing line begins with `clean: ` exactly when there are
   none, and no error begins as a closing line does. The pass is logged with its counts, and `--once`
   exits with 0 or 1 by whether it was clean.
 - **No stale contents.** Each report is made from the latest read of the folder and nothing else,
   or says only that the folder kept changing, if the domains were seen to change during it.
-  That read leaves out no domain file or link that its listing found, unless it's hidden, and a
-  listing that fails outright is an error.
+  That read leaves out no domain file, nearly right name or link that its listing found, unless it's
+  hidden, and a listing that fails outright is an error.
 
 The proofs of blame and of broken files assume that the listing names no file twice. None of the
 proofs says that a pass finishes, or that the files fit in memory.
@@ -84,7 +88,8 @@ proofs says that a pass finishes, or that the files fit in memory.
 - The watching: that a change leads to a new read, so that the last report follows the folder, and
   that a change during a read is seen.
 - The wording of the errors, the numbers in the closing line, and that no error is printed twice.
-- That time and memory follow the size of the files, however long a name is.
+- That time and memory follow the size of the files, however long a name is, and that a file over
+  the limit costs no more for being larger.
 
 The tests compare the reports with a plain model while generated edits race the watcher. Scripts try
 the built program with real watches, and on a folder of 950,000 endpoints, which takes about a
