@@ -64,6 +64,7 @@ pub fn read(top: Path) -> List<File> {
 
   // No other file is read, and the limit is exactly README.md's.
   claim before io.Folder.read(_, name, limit) { name.ends_with(".domain") and limit == 16_777_216 }
+  claim never uses files except [io.Folder.open_to_read, io.Folder.walk, io.Folder.read]
 
   var files = List<File>()
   add_files(top, edit files) catch e {
