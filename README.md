@@ -66,10 +66,10 @@ same with a file that's refused for its name or its size.
   correctly is only tested.
 - **Broken files.** A file that doesn't parse gets all of its parse errors and no other error. One
   that was refused or couldn't be read gets only the reason.
-- **Refused files.** A file with a nearly right name isn't read and keeps the folder from being
-  clean, and no other file is refused for its name. Each read is limited to exactly 16 MiB, and the
-  rules never see more than that of a file. That a larger file is refused, and not cut short, is
-  only tested.
+- **Refused files.** A file that's found with a nearly right name isn't read and keeps the folder
+  from being clean, and no other file is refused for its name. Each read is limited to exactly
+  16 MiB, and the rules never see more than that of a file. That a larger file is refused, and not
+  cut short, is only tested.
 - **Printing.** A pass prints a line for each error, in order of file and line, and one that has a
   line begins with its file and line. The closing line begins with `clean: ` exactly when there are
   none, and no error begins as a closing line does. The pass is logged with its counts, and `--once`
