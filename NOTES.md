@@ -1,7 +1,10 @@
 # Notes
 
 ## Open questions about the spec
-None.
+- **Should any file that keeps moving stop a folder from being called clean?** Linux doesn't say that
+  what moved is a link. So a link with a name such as `more`, which moves between subfolders during
+  every read for 2 seconds, can be missed, against rule 7. Counting every move would catch it, but a
+  sound folder in which another file is renamed without pause would then no longer be called clean.
 
 ## Rules that must always hold
 1. A folder is never called clean if an association lists an endpoint ID twice, or has one outside
