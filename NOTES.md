@@ -1,26 +1,29 @@
 # Notes
 
 ## Open questions about the spec
-- **Should any file that keeps moving stop a folder from being called clean?** Linux doesn't say that
-  what moved is a link. So a link with a name such as `more`, which moves between subfolders during
-  every read for 2 seconds, can be missed, against rule 7. Counting every move would catch it, but a
-  sound folder in which another file is renamed without pause would then no longer be called clean.
+None.
 
 ## Rules that must always hold
 1. A folder is never called clean if an association lists an endpoint ID twice, or has one outside
    1 to 8191.
 2. A folder is never called clean unless, on each service, the levels strictly increase from the
-   innermost association to the outermost.
+   innermost association to the outermost. In a clean folder, whenever two associations on a service
+   share a hop, their levels differ and the higher covers the lower.
 3. A folder with no mistake is called clean, and each mistake is printed with its file and line.
 4. A file that doesn't parse gets only its parse errors. Nothing that it says, or said earlier,
    helps another file to pass.
 5. Once the changes stop, the last report is exactly that of the folder as it now stands.
 6. A domain file that couldn't be read is an error, and is never passed over in silence.
-7. A report never mixes two states of the folder.
+7. A report never mixes two states of the folder, but for the moving link that README.md gives as a
+   limit.
 8. The watcher never changes the operators' files.
 9. A folder is never called clean while it has a nearly right file name, a domain file over 16 MiB,
    or a `#` inside a word outside a comment.
 10. Nothing in a file that's refused for its name or its size helps another file to pass.
+11. A tie is called clean only where the path, in a file that parses now, shows that the two
+    associations share no hop.
+12. A folder with no `path` and no `at` is judged by its levels and `inside` alone, and is no slower
+    for the rules on paths.
 
 ## Other rules that a user would notice
 - A batch of changes ends after 100 ms without one. Changes that never pause still get a report
@@ -51,6 +54,15 @@
   ASCII, then a `#` inside a word, and then all the others.
 - Lines that are out of place, such as an endpoint above every association, are reported only once
   each line of the file can be read.
-- A repeat is blamed on the later use, in order of path and then line, and names the first.
+- A repeat is blamed on the later use, in order of file and then line, and names the first. So is a
+  crossing, or a tie on a shared hop. A level that's too high is blamed on the inner association,
+  and names the first that covers it with more hops and a lower level.
+- An association gets each kind of error once at most. If `inside` gives it a `must be below` error,
+  its hops add no second one.
+- An association with an endpoint that's off the path isn't also told that it needs two points.
+- An association that says it's `inside` its own domain counts as covering itself, so it gets only
+  the `must be below` error. If two domains share a name, `inside` means the associations of both.
+- A point may be called anything, even `at` or its service's name, and belongs to one path: another
+  service may have the same points in another order.
 - An empty folder is clean, and so is a domain with no associations or an association with no
-  endpoints. An empty domain file is a parse error.
+  endpoints on a service with no path. An empty domain file is a parse error.

@@ -52,6 +52,10 @@ them. A `#` inside any word before the comment, as in `service s#old`, is a pars
 A file that doesn't parse gets only its parse errors, and the rules treat it as absent. They do the
 same with a file that's refused for its name or its size.
 
+## Limits
+Linux doesn't say that what moved is a link. So a symbolic link with a name such as `more`, which
+moves between subfolders during every read for 2 seconds, can be missed, and the folder called clean.
+
 ## What's proved, and what's tested
 **Proved,** for any contents of the files:
 - **Parsing.** A file is rejected exactly when it breaks the format, which src/grammar.stet states
