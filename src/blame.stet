@@ -132,9 +132,9 @@ pub proof fn exactly_the_faulty_endpoints_are_blamed(
 // that have the same one.
 spec fn have_good_ids(lines: [Line]) -> Bool {
   every at, line in lines {
-    if line.meaning is :endpoint(id) {
+    if line.meaning is :endpoint(id, _) {
       1 <= id <= 8191 and every earlier in 0..at {
-        if lines[earlier].meaning == :endpoint(id) {
+        if lines[earlier].meaning is :endpoint(other, _) and other == id {
           any between in earlier..at { lines[between].meaning is :association(_, _, _) }
         }
       }

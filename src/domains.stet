@@ -7,7 +7,16 @@ pub data Place { file: Text, line: Int }
 
 pub fn Place.text(self) -> Text { "{@file}:{@line}" }
 
-pub data Domain { place: Place, name: Text, level: Level, associations: List<Association> = [] }
+pub data Domain {
+  place: Place,
+  name: Text,
+  level: Level,
+  associations: List<Association> = [],
+  paths: List<ServicePath> = [],
+}
+
+// The switches or ports that a service runs through, in order. It serves the whole folder.
+pub data ServicePath { line: Int, service: Text, points: List<Text> }
 
 pub data Association {
   line: Int,
@@ -20,12 +29,29 @@ pub data Association {
 
 // The ID is kept as it was written. One that's out of range breaks a rule, but the file still
 // parses, so its other mistakes are reported too.
-pub data Endpoint { line: Int, id: Int }
+pub data Endpoint { line: Int, id: Int, point: Text? = none }
 
 // Each part of the domain is on a later line than the part before it, so a line stands for one
-// part.
+// part. The paths may come between the others.
 pub spec fn Domain.has_ascending_lines(self) -> Bool {
   are_ascending_from(@place.line, @associations)
+    and have_own_lines(@paths, @place.line, @associations)
+}
+
+pub spec fn have_own_lines(
+  paths: [ServicePath],
+  domain_line: Int,
+  associations: [Association],
+) -> Bool {
+  every at, path in paths {
+    domain_line < path.line
+      and every earlier in 0..at { paths[earlier].line < path.line }
+      and every association in associations { not association.has_line(path.line) }
+  }
+}
+
+pub spec fn Association.has_line(self, line: Int) -> Bool {
+  @line == line or any endpoint in @endpoints { endpoint.line == line }
 }
 
 pub spec fn are_ascending_from(domain_line: Int, associations: [Association]) -> Bool {

@@ -48,7 +48,7 @@ pub fn check(file: Str, endpoints: [Endpoint]) -> List<Problem> {
   })
 
   repeated = repeats.find(endpoints.map(endpoint => endpoint.id)).map(repeat => {
-    Endpoint { line, id } = endpoints[repeat.again]
+    Endpoint { line, id, .. } = endpoints[repeat.again]
     Problem { file, line, cause: :repeated_id(id, endpoints[repeat.first].line) }
   })
 

@@ -1,14 +1,15 @@
 // The format of a domain file, as README.md describes it. The parser is proved to follow this. None
 // of it runs, and it shares no function with the parser.
-import ./domains { Association, Domain }
+import ./domains { Association, Domain, ServicePath }
 import ./parser { SyntaxError }
 
 // What one line says.
 pub spec type Meaning =
   | blank
   | domain(name: [u8], level: Int)
+  | path(service: [u8], points: [[u8]])
   | association(name: [u8], service: [u8], inside: [u8]?)
-  | endpoint(id: Int)
+  | endpoint(id: Int, point: [u8]?)
   | bad(SyntaxError)
 
 pub spec data Line { number: Int, meaning: Meaning }
@@ -25,7 +26,26 @@ pub spec fn numbered(texts: [[u8]]) -> [Line] {
   numbered(texts[..texts.size - 1]) + if line.meaning is :blank { [] } else { [line] }
 }
 
-// The lines that it takes to write a domain. Each association is followed by its own endpoints.
+// These lines say just what the domain has. A path may come anywhere among the others, which keep
+// their order, so it doesn't end an association.
+pub spec fn describe(lines: [Line], domain: Domain) -> Bool {
+  without_paths(lines) == lines_of(domain) and only_paths(lines) == lines_of_paths(domain.paths)
+}
+
+pub spec fn only_paths(lines: [Line]) -> [Line] {
+  lines.filter(line => line.meaning is :path(_, _))
+}
+
+pub spec fn without_paths(lines: [Line]) -> [Line] {
+  lines.filter(line => line.meaning is not :path(_, _))
+}
+
+pub spec fn lines_of_paths(paths: [ServicePath]) -> [Line] {
+  paths.map(path => Line { number: path.line, meaning: :path(path.service, path.points) })
+}
+
+// The lines that it takes to write a domain, but for its paths. Each association is followed by its
+// own endpoints.
 pub spec fn lines_of(domain: Domain) -> [Line] {
   [Line { number: domain.place.line, meaning: :domain(domain.name, domain.level) }]
     + domain.associations.flat_map(association => lines_of_association(association))
@@ -34,7 +54,10 @@ pub spec fn lines_of(domain: Domain) -> [Line] {
 pub spec fn lines_of_association(association: Association) -> [Line] {
   Association { line, name, service, inside, endpoints } = association
   [Line { number: line, meaning: :association(name, service, inside) }]
-    + endpoints.map(endpoint => Line { number: endpoint.line, meaning: :endpoint(endpoint.id) })
+    + endpoints.map(endpoint => Line {
+      number: endpoint.line,
+      meaning: :endpoint(endpoint.id, endpoint.point),
+    })
 }
 
 pub spec data Mistake { line: Int, error: SyntaxError }
@@ -61,7 +84,7 @@ pub spec fn out_of_place(lines: [Line]) -> [Mistake] {
   if above.is_empty() { return [] }
   out_of_place(above) + match last.meaning {
     :domain(_, _) => [Mistake { line: last.number, error: :second_domain }]
-    :endpoint(_) if not has_association(above) => [
+    :endpoint(_, _) if not has_association(above) => [
       Mistake { line: last.number, error: :endpoint_without_parent },
     ]
     else => []
@@ -92,6 +115,7 @@ pub spec fn meaning_of(line: [u8]) -> Meaning {
   if words.any(word => word.has('#')) { return :bad(:hash_in_word) }
   if words.size == 0 { return :blank }
   if words[0] == "domain" { return domain_line(words) }
+  if words[0] == "path" { return path_line(words) }
   if words[0] == "association" { return association_line(words) }
   if words[0] == "endpoint" { return endpoint_line(words) }
   :bad(:unknown_keyword)
@@ -104,6 +128,19 @@ spec fn domain_line(words: [[u8]]) -> Meaning {
   if 0 <= level <= 7 { :domain(words[1], level) } else { :bad(:bad_level) }
 }
 
+// path SERVICE POINT POINT...
+spec fn path_line(words: [[u8]]) -> Meaning {
+  if words.size < 4 { return :bad(:bad_path) }
+  points = words[2..]
+  if has_repeat(points) { :bad(:repeated_point) } else { :path(words[1], points) }
+}
+
+pub spec fn has_repeat(points: [[u8]]) -> Bool {
+  any later in 0..points.size {
+    any earlier in 0..later { points[earlier] == points[later] }
+  }
+}
+
 // association NAME service SERVICE [inside DOMAIN]
 spec fn association_line(words: [[u8]]) -> Meaning {
   if words.size < 4 or words[2] != "service" { return :bad(:bad_association) }
@@ -112,9 +149,11 @@ spec fn association_line(words: [[u8]]) -> Meaning {
   :association(words[1], words[3], words[5])
 }
 
-// endpoint ID
+// endpoint ID [at POINT]
 spec fn endpoint_line(words: [[u8]]) -> Meaning {
-  if words.size != 2 { return :bad(:bad_endpoint) }
+  has_point = words.size == 4 and words[2] == "at"
+  if words.size != 2 and not has_point { return :bad(:bad_endpoint) }
   id = parsed_int(words[1]) else return :bad(:bad_endpoint_id)
-  if -(1 << 63) <= id < 1 << 63 { :endpoint(id) } else { :bad(:bad_endpoint_id) }
+  if id < -(1 << 63) or id >= 1 << 63 { return :bad(:bad_endpoint_id) }
+  :endpoint(id, if has_point { words[3] } else { none })
 }

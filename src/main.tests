@@ -55,7 +55,7 @@ test "errors are printed in order of file and line, and counted" with scenarios 
       stdout: """
         operators/new.domain:1: the file must begin with `domain NAME level LEVEL`
         west.domain:1: the level must be a number from 0 to 7
-        west.domain:3: expected `endpoint ID`
+        west.domain:3: expected `endpoint ID [at POINT]`
         not clean: 3 errors
 
         """,
@@ -77,7 +77,7 @@ test "a file that doesn't parse gets only its parse errors" with scenarios {
     write_file("net/operators/east.domain", "{east}\nendpoint 1\nendpoint 0\nendpoint")
     write_file("net/provider.domain", provider)
     expect check_once().stdout
-      == "operators/east.domain:9: expected `endpoint ID`\nnot clean: 1 error\n"
+      == "operators/east.domain:9: expected `endpoint ID [at POINT]`\nnot clean: 1 error\n"
   })
 }
 
@@ -256,7 +256,7 @@ test "what a broken file said earlier doesn't help another to pass" with scenari
   with_folder(() => {
     process = start_watching()
     expect printed_after(process, () => write_file("net/provider.domain", "{provider}\nendpoint"))
-      == "{provider_is_gone}\nprovider.domain:5: expected `endpoint ID`\nnot clean: 2 errors\n"
+      == "{provider_is_gone}\nprovider.domain:5: expected `endpoint ID [at POINT]`\nnot clean: 2 errors\n"
     expect printed_after(process, () => write_file("net/provider.domain", provider)) == clean
   })
 }

@@ -1,18 +1,21 @@
 // Reads one domain file, whose format is in README.md.
 must only panic explicitly
 
-import ./domains { Association, Domain, Endpoint, Level, Place }
+import ./domains { Association, Domain, Endpoint, Level, Place, ServicePath }
 import ./grammar { Line, Meaning, Mistake }
+import ./repeats
 
 pub table SyntaxError     | message: Str {
   bare_carriage_return    | "a line must end with LF or CR LF, and not with CR alone"
   not_ascii               | "only a comment may have characters other than printable ASCII"
   hash_in_word            | "`#` can't be inside a word; put a space before a comment"
-  unknown_keyword         | "expected `domain`, `association` or `endpoint`"
+  unknown_keyword         | "expected `domain`, `path`, `association` or `endpoint`"
   bad_domain              | "expected `domain NAME level LEVEL`"
   bad_level               | "the level must be a number from 0 to 7"
+  bad_path                | "expected `path SERVICE POINT POINT...`"
+  repeated_point          | "a path can't name a point twice"
   bad_association         | "expected `association NAME service SERVICE [inside DOMAIN]`"
-  bad_endpoint            | "expected `endpoint ID`"
+  bad_endpoint            | "expected `endpoint ID [at POINT]`"
   bad_endpoint_id         | "the endpoint ID must be a number from 1 to 8191"
   no_domain               | "the file must begin with `domain NAME level LEVEL`"
   second_domain           | "a file can have only one domain"
@@ -27,14 +30,16 @@ pub type Parsed = valid(Domain) | invalid(List<BadLine>)
 // What one line says.
 type Statement =
   | domain(name: Text, level: Level)
+  | path(service: Text, points: List<Text>)
   | association(name: Text, service: Text, inside: Text?)
-  | endpoint(id: Int)
+  | endpoint(id: Int, point: Text?)
 
 spec fn Statement.meaning(self) -> Meaning {
   match self {
     :domain(name, level) => :domain(name, level)
+    :path(service, points) => :path(service, points)
     :association(name, service, inside) => :association(name, service, inside)
-    :endpoint(id) => :endpoint(id)
+    :endpoint(id, point) => :endpoint(id, point)
   }
 }
 
@@ -65,7 +70,7 @@ pub fn parse(file: Str, contents: [u8]) -> Parsed {
   // Writing the domain out again gives the file's own lines, with their numbers. So nothing is
   // dropped, added, changed or put under the wrong parent.
   claim if result is :valid(domain) {
-    domain.place.file == file and grammar.lines_of(domain) == grammar.lines_in(contents)
+    domain.place.file == file and grammar.describe(grammar.lines_in(contents), domain)
   }
 
   claim if result is :valid(domain) { domain.has_ascending_lines() }
@@ -109,10 +114,13 @@ fn parse_line(text: [u8]) -> Statement? {
     [] => none
     ["domain", name, "level", level] => :domain(name, parse_level(level))
     ["domain", ..] => fail SyntaxError.bad_domain
+    ["path", service, _, _, ..] => :path(service, parse_points(words[2..]))
+    ["path", ..] => fail SyntaxError.bad_path
     ["association", name, "service", service] => :association(name, service, none)
     ["association", name, "service", service, "inside", outer] => :association(name, service, outer)
     ["association", ..] => fail SyntaxError.bad_association
-    ["endpoint", id] => :endpoint(id.to_int() else fail SyntaxError.bad_endpoint_id)
+    ["endpoint", id] => :endpoint(parse_id(id), none)
+    ["endpoint", id, "at", point] => :endpoint(parse_id(id), point)
     ["endpoint", ..] => fail SyntaxError.bad_endpoint
     else => fail SyntaxError.unknown_keyword
   }
@@ -139,13 +147,24 @@ fn parse_level(word: Str) -> Level {
   Level.of(number) else fail SyntaxError.bad_level
 }
 
-// Puts each endpoint in the association above it, and the associations in the file's domain.
+fn parse_points(words: [Text]) -> List<Text> {
+  claim succeeds == not grammar.has_repeat(words)
+  claim if succeeds { result == words } else { fails :repeated_point }
+
+  if not repeats.find(words).is_empty() { fail SyntaxError.repeated_point }
+  words
+}
+
+fn parse_id(word: Str) -> Int { word.to_int() else fail SyntaxError.bad_endpoint_id }
+
+// Puts each endpoint in the association above it, and the associations and paths in the file's
+// domain.
 fn assemble(file: Str, statements: [(Int, Statement)]) -> Parsed {
   spec lines = as_lines(statements)
   claim (result is :valid(_)) == grammar.out_of_place(lines).is_empty()
   claim if result is :invalid(reasons) { as_mistakes(reasons) == grammar.out_of_place(lines) }
   claim if result is :valid(domain) {
-    domain.place.file == file and grammar.lines_of(domain) == lines
+    domain.place.file == file and grammar.describe(lines, domain)
   }
 
   claim if result is :valid(domain) and are_ascending(statements) { domain.has_ascending_lines() }
@@ -153,26 +172,31 @@ fn assemble(file: Str, statements: [(Int, Statement)]) -> Parsed {
   [(first_line, :domain(name, level)), ..] = statements
     else return :invalid([BadLine { line: statements.first()?.0 else 1, error: :no_domain }])
 
-  var associations = List<Association>(), bad_lines = List<BadLine>()
+  var associations = List<Association>(), paths = List<ServicePath>(), bad_lines = List<BadLine>()
   for at in 1..statements.size {
     invariant as_mistakes(bad_lines) == grammar.out_of_place(lines[..at])
     invariant associations.is_empty() == not grammar.has_association(lines[..at])
     invariant if bad_lines.is_empty() {
-      associations.flat_map(each => grammar.lines_of_association(each)) == lines[1..at]
+      associations.flat_map(each => grammar.lines_of_association(each))
+        == grammar.without_paths(lines[1..at])
     }
 
+    invariant grammar.lines_of_paths(paths) == grammar.only_paths(lines[1..at])
     invariant if are_ascending(statements) {
       domains.are_ascending_from(first_line, associations)
         and associations.all(each => each.ends_above(statements[at - 1].0 + 1))
+        and domains.have_own_lines(paths, first_line, associations)
+        and paths.all(path => path.line <= statements[at - 1].0)
     }
 
     (line, statement) = statements[at]
     match statement {
       :domain(_, _) => bad_lines.push(BadLine { line, error: :second_domain })
+      :path(service, points) => paths.push(ServicePath { line, service, points })
       :association(called, service, inside) =>
         associations.push(Association { line, name: called, service, inside })
-      :endpoint(id) => if edit associations.last() is some(parent) {
-        parent.endpoints.push(Endpoint { line, id })
+      :endpoint(id, point) => if edit associations.last() is some(parent) {
+        parent.endpoints.push(Endpoint { line, id, point })
       } else {
         bad_lines.push(BadLine { line, error: :endpoint_without_parent })
       }
@@ -180,5 +204,5 @@ fn assemble(file: Str, statements: [(Int, Statement)]) -> Parsed {
   }
 
   if not bad_lines.is_empty() { return :invalid(bad_lines) }
-  :valid(Domain { place: Place { file, line: first_line }, name, level, associations })
+  :valid(Domain { place: Place { file, line: first_line }, name, level, associations, paths })
 }

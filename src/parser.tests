@@ -28,6 +28,25 @@ test "a file gives its domain, with the line of each part" {
     == :valid(Domain { place, name: "east", level: 2, associations: [gold, silver] })
 }
 
+test "a path may come anywhere below `domain`, and doesn't end an association" {
+  contents = """
+    domain east level 2
+    path s a b c
+    association gold service s
+      endpoint 1 at a
+    path at at s  # Any name will do for a point.
+      endpoint 2
+    """
+  :valid(domain) = parse("a.domain", contents) else panic("the file is refused")
+  expect domain.paths == [
+    ServicePath { line: 2, service: "s", points: ["a", "b", "c"] },
+    ServicePath { line: 5, service: "at", points: ["at", "s"] },
+  ]
+
+  expect domain.associations[0].endpoints
+    == [Endpoint { line: 4, id: 1, point: "a" }, Endpoint { line: 6, id: 2 }]
+}
+
 test "tabs, CR LF, a byte-order mark and a comment in Latin-1 change nothing" {
   edited = sample.replace("\n", "\r\n").replace(" ", "\t")
   expect parse("a.domain", concat([byte_order_mark, edited, " # caf", [0xe9]]))
@@ -54,6 +73,11 @@ test errors_in {
   "\nassociation a service s"          => [(2, :no_domain)]
   "domain a level 1\ndomain b level 2" => [(2, :second_domain)]
   "domain a level 1\nendpoint 1"       => [(2, :endpoint_without_parent)]
+  "domain a level 1\npath"             => [(2, :bad_path)]
+  "domain a level 1\npath s a A"       => []
+  "domain a level 1\npath s a a"       => [(2, :repeated_point)]
+  "domain a level 1\npath s a a b#c"   => [(2, :hash_in_word)]
+  "domain a level 1\nendpoint x on a"  => [(2, :bad_endpoint)]
 }
 
 test "a `#` anywhere in a word but its start is an error" {

@@ -26,7 +26,7 @@ pub spec fn is_written_in(domain: Domain, file: File) -> Bool {
   parses(file)
     and domain.place.file == file.name
     and file.contents is :bytes(contents)
-    and grammar.lines_of(domain) == grammar.lines_in(contents)
+    and grammar.describe(grammar.lines_in(contents), domain)
 }
 
 // The problem says why this file wasn't read, or is one of its parse errors.

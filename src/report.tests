@@ -65,7 +65,7 @@ test "the outer domain has to monitor the same service, in a file that parses" {
   expect report_on([inner, ("b", "domain provider level 4\nassociation gold service t")])
     == [missing, "not clean: 1 error"]
   expect report_on([inner, ("b", "domain provider level 4\nassociation gold service s\nendpoint")])
-    == [missing, "b:3: expected `endpoint ID`", "not clean: 2 errors"]
+    == [missing, "b:3: expected `endpoint ID [at POINT]`", "not clean: 2 errors"]
 }
 
 const provider = "domain provider level 4\nassociation gold service s\n  endpoint 1\n  endpoint 2\n"
@@ -109,6 +109,33 @@ test "only a CR or a character that isn't ASCII outranks a `#` inside a word" {
     "east.domain:6: {hash_in_word}",
     "east.domain:7: {hash_in_word}",
     "not clean: 7 errors",
+  ]
+}
+
+test "a `path` or an `at` that's written wrongly is a parse error" {
+  a = """
+    domain a level 1
+    path s a1 # a2
+    path s a1 a2 a1
+    association m service s
+      endpoint 1 at
+      endpoint 2 on a1
+      endpoint x at a1
+      endpoint 3 at a1 a2
+    path s s at
+    """
+  b = "path s a1 a2\ndomain b level 2\n"
+  c = "domain c level 3\npath s a1 a2\n  endpoint 1 at a1\n"
+  expect report_on([("a.domain", a), ("b.domain", b), ("c.domain", c)]) == [
+    "a.domain:2: expected `path SERVICE POINT POINT...`",
+    "a.domain:3: a path can't name a point twice",
+    "a.domain:5: expected `endpoint ID [at POINT]`",
+    "a.domain:6: expected `endpoint ID [at POINT]`",
+    "a.domain:7: the endpoint ID must be a number from 1 to 8191",
+    "a.domain:8: expected `endpoint ID [at POINT]`",
+    "b.domain:1: the file must begin with `domain NAME level LEVEL`",
+    "c.domain:3: an endpoint must come after its `association` line",
+    "not clean: 8 errors",
   ]
 }
 
