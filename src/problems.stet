@@ -17,6 +17,10 @@ pub type Cause =
   | repeated_id(id: Int, first_line: Int)
   | repeated_domain(name: Text, first: Place)
   | repeated_association(name: Text, first_line: Int)
+  | repeated_path(service: Text, first: Place)
+  | no_path(service: Text)
+  | off_path(path: Place)
+  | too_few_points
   | shared_level(service: Text, level: Level, first: Place)
   | level_not_below(level: Level, outer_level: Level, outer: Place)
   | no_outer(domain: Text, service: Text)
@@ -61,6 +65,10 @@ fn Cause.message(self) -> Text {
     :repeated_domain(name, first) => "domain {name} is already defined, at {first.text()}"
     :repeated_association(name, first_line) =>
       "association {name} is already defined in this domain, on line {first_line}"
+    :repeated_path(service, first) => "service {service} already has a path, at {first.text()}"
+    :no_path(service) => "no file that parses has a path for service {service}"
+    :off_path(path) => "endpoint isn't at a point on the path at {path.text()}"
+    :too_few_points => "association needs endpoints at two different points"
     :shared_level(service, level, first) =>
       "service {service} is already monitored at level {level}, by {first.text()}"
     :level_not_below(level, outer_level, outer) =>

@@ -3,10 +3,12 @@ import ./domains { Domain }
 import ./endpoints
 import ./levels
 import ./names
+import ./placing { Paths, routes_of }
 import ./problems { Problem }
 
 pub spec fn are_kept(domains: [Domain]) -> Bool {
   names.domains_differ(domains)
+    and placing.are_kept(domains, routes_of(domains))
     and levels.increase_strictly(domains)
     and every domain in domains { are_kept_within(domain) }
 }
@@ -14,6 +16,7 @@ pub spec fn are_kept(domains: [Domain]) -> Bool {
 // The problem is a true account of a broken rule, at the line that broke it.
 pub spec fn is_error(problem: Problem, domains: [Domain]) -> Bool {
   names.is_domain_error(problem, domains)
+    or placing.is_error(problem, domains, routes_of(domains))
     or levels.is_error(problem, domains)
     or any domain in domains { is_error_within(problem, domain) }
 }
@@ -25,7 +28,9 @@ pub fn check(domains: [Domain]) -> List<Problem> {
     any domain in domains { problem.file == domain.place.file }
   }
 
+  paths = Paths.of(domains)
   names.check_domains(domains)
+    + placing.check(domains, paths)
     + levels.check(domains)
     + domains.flat_map(domain => check_within(domain))
 }
