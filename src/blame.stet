@@ -8,6 +8,7 @@ import ./endpoints
 import ./folder { File }
 import ./grammar { Line }
 import ./levels { Layer, as_layer, layers_of }
+import ./placing { routes_of }
 import ./problems { Cause, Problem }
 import ./report
 import ./rules

@@ -1,59 +1,81 @@
-// The rule that the associations on one service have strictly increasing levels, from the innermost
-// to the outermost. Such an order exists exactly when no two of them share a level, and each that
-// says it's inside another has the lower level.
+// The rules on levels that don't compare hops. No two associations share a level on a service with
+// no path, and on any service, each that says it's inside another has the lower level.
 import ./domains { Association, Domain, Level, Place }
+import ./placing { Paths, Placement, Route, placement_of }
 import ./problems { Cause, Problem }
 import ./repeats
+import ./spans { Extent }
 
-// An association, with what it takes from its domain. The domain's name is borrowed, since it may
-// be long and have many associations.
-pub data Layer { place: Place, domain: Str, level: Level, service: Text, inside: Text? }
+// An association, with what it takes from its domain and its service's path. The domain's name is
+// borrowed, since it may be long and have many associations.
+pub data Layer {
+  place: Place,
+  domain: Str,
+  level: Level,
+  service: Text,
+  inside: Text?,
+  placement: Placement,
+}
 
-fn layer_of(domain: Domain, association: Association) -> Layer {
+pub fn Layer.extent(self) -> Extent? {
+  if @placement is :placed(span) { Extent { level: @level, span } } else { none }
+}
+
+pub fn Layer.problem(self, take cause: Cause) -> Problem {
+  Problem { file: @place.file, line: @place.line, cause }
+}
+
+fn layer_of(domain: Domain, association: Association, paths: Paths) -> Layer {
+  from domain
+
   Layer {
     place: Place { file: domain.place.file, line: association.line },
     domain: domain.name,
     level: domain.level,
     service: association.service,
     inside: association.inside,
+    placement: paths.place(association),
   }
 }
 
 // The claims have their own copy of `layer_of`, so that a slip in it can't change them too.
-pub spec fn as_layer(domain: Domain, association: Association) -> Layer {
+pub spec fn as_layer(domain: Domain, association: Association, routes: [Route]) -> Layer {
   Association { line, service, inside, .. } = association
   place = Place { file: domain.place.file, line }
-  Layer { place, domain: domain.name, level: domain.level, service, inside }
+  placement = placement_of(association, routes)
+  Layer { place, domain: domain.name, level: domain.level, service, inside, placement }
 }
 
-pub spec fn layers_of(domains: [Domain]) -> [Layer] {
-  domains.flat_map(domain => domain.associations.map(each => as_layer(domain, each)))
+pub spec fn layers_of(domains: [Domain], routes: [Route]) -> [Layer] {
+  domains.flat_map(domain => domain.associations.map(each => as_layer(domain, each, routes)))
 }
 
-pub spec fn increase_strictly(domains: [Domain]) -> Bool {
-  have_no_ties(layers_of(domains))
-    and every inner in layers_of(domains) { is_nested_properly(inner, layers_of(domains)) }
+pub fn list_layers(domains: [Domain], paths: Paths) -> List<Layer> {
+  claim result == layers_of(domains, paths.routes)
+
+  domains.flat_map(domain => domain.associations.map(each => layer_of(domain, each, paths)))
+}
+
+pub spec fn increase_strictly(layers: [Layer]) -> Bool {
+  have_no_ties(layers) and every inner in layers { is_nested_properly(inner, layers) }
 }
 
 // The problem is at an association that breaks the rule, and what it says about that one is true.
-pub spec fn is_error(problem: Problem, domains: [Domain]) -> Bool {
-  is_tie_error(problem, layers_of(domains)) or is_nesting_error(problem, layers_of(domains))
+pub spec fn is_error(problem: Problem, layers: [Layer]) -> Bool {
+  is_tie_error(problem, layers) or is_nesting_error(problem, layers)
 }
 
-pub fn check(domains: [Domain]) -> List<Problem> {
-  claim result.is_empty() == increase_strictly(domains)
-  claim every problem: Problem { result.has(problem) == is_error(problem, domains) }
+pub fn check(layers: [Layer], outers: Outers) -> List<Problem> {
+  proved require are_outers(outers, layers)
+  claim result.is_empty() == increase_strictly(layers)
+  claim every problem: Problem { result.has(problem) == is_error(problem, layers) }
 
-  layers = domains.flat_map(domain => domain.associations.map(each => layer_of(domain, each)))
-  check_ties(layers) + check_nesting(layers, domains)
+  check_ties(layers) + check_nesting(layers, outers)
 }
 
 spec fn have_no_ties(layers: [Layer]) -> Bool {
   every later in 0..layers.size {
-    every earlier in 0..later {
-      layers[earlier].service != layers[later].service
-        or layers[earlier].level != layers[later].level
-    }
+    every earlier in 0..later { not are_tied(layers[earlier], layers[later]) }
   }
 }
 
@@ -66,18 +88,19 @@ pub spec fn is_tie_error(problem: Problem, layers: [Layer]) -> Bool {
   }
 }
 
-pub spec fn are_tied(one: Layer, other: Layer) -> Bool {
-  one.service == other.service and one.level == other.level
+// On a service with a path, ties are left to nesting.stet.
+pub spec fn are_tied(earlier: Layer, later: Layer) -> Bool {
+  earlier.service == later.service and earlier.level == later.level and later.placement is :no_path
 }
 
 fn check_ties(layers: [Layer]) -> List<Problem> {
   claim result.is_empty() == have_no_ties(layers)
   claim every problem: Problem { result.has(problem) == is_tie_error(problem, layers) }
 
-  repeats.find(layers.map(layer => (layer.service, layer.level))).map(repeat => {
-    Layer { place, service, level, .. } = layers[repeat.again]
-    first = layers[repeat.first].place
-    Problem { file: place.file, line: place.line, cause: :shared_level(service, level, first) }
+  repeats.find(layers.map(layer => (layer.service, layer.level))).filter_map(repeat => {
+    layer = layers[repeat.again]
+    if layer.placement is not :no_path { return none }
+    layer.problem(:shared_level(layer.service, layer.level, layers[repeat.first].place))
   })
 }
 
@@ -115,56 +138,66 @@ pub spec fn lowest_of(layers: [Layer], domain: Text, service: Text) -> Layer? {
 pub spec fn is_nesting_error(problem: Problem, layers: [Layer]) -> Bool {
   any inner in layers {
     problem.is_at(inner.place.file, inner.place.line)
-      and inner.inside is some(outer_domain)
-      and if lowest_of(layers, outer_domain, inner.service) is some(outer) {
-        inner.level >= outer.level
-          and problem.cause == :level_not_below(inner.level, outer.level, outer.place)
-      } else {
-        problem.cause == :no_outer(outer_domain, inner.service)
-      }
+      and inside_cause(inner, layers) == problem.cause
   }
 }
 
-fn check_nesting(layers: [Layer], domains: [Domain]) -> List<Problem> {
-  proved require layers == layers_of(domains)
+pub spec fn inside_cause(inner: Layer, layers: [Layer]) -> Cause? {
+  outer_domain = try inner.inside
+  outer = lowest_of(layers, outer_domain, inner.service)
+    else return :no_outer(outer_domain, inner.service)
+  if inner.level >= outer.level {
+    :level_not_below(inner.level, outer.level, outer.place)
+  } else {
+    none
+  }
+}
+
+fn check_nesting(layers: [Layer], outers: Outers) -> List<Problem> {
+  proved require are_outers(outers, layers)
   claim result.is_empty() == every inner in layers { is_nested_properly(inner, layers) }
   claim every problem: Problem { result.has(problem) == is_nesting_error(problem, layers) }
 
-  outers = by_domain_and_service(domains)
+  prove every inner in layers { inside_fault(inner, outers) == inside_cause(inner, layers) }
   prove every inner in layers {
-    is_nested_properly(inner, layers)
-      == (inner.inside is not some(name)
-        or (lowest_of(layers, name, inner.service) is some(outer) and inner.level < outer.level))
+    is_nested_properly(inner, layers) == (inside_cause(inner, layers) is none)
   }
 
-  layers.filter_map(inner => {
-    outer_domain = try inner.inside
-    cause: Cause = if outers.get(outer_domain)?.get(inner.service) is some(outer) {
-      if inner.level < outer.level { return none }
-      :level_not_below(inner.level, outer.level, outer.place)
-    } else {
-      :no_outer(outer_domain, inner.service)
-    }
+  layers.filter_map(inner => inner.problem(try inside_fault(inner, outers)))
+}
 
-    Problem { file: inner.place.file, line: inner.place.line, cause }
-  })
+// What's wrong with the association's `inside`, if anything.
+pub fn inside_fault(inner: Layer, outers: Outers) -> Cause? {
+  outer_domain = try inner.inside
+  outer =
+    outers.get(outer_domain)?.get(inner.service) else return :no_outer(outer_domain, inner.service)
+  if inner.level < outer.level { return none }
+  :level_not_below(inner.level, outer.level, outer.place)
+}
+
+// What `inside` refers to, by the domain's name and then the service.
+pub type Outers = Map<Text, Map<Text, Layer>>
+
+pub spec fn are_outers(outers: Outers, layers: [Layer]) -> Bool {
+  every name: Text, service: Text {
+    outers.get(name)?.get(service) == lowest_of(layers, name, service)
+  }
 }
 
 // If two domains have the same name, which is an error of its own, this keeps the lower level.
-fn by_domain_and_service(domains: [Domain]) -> Map<Text, Map<Text, Layer>> {
-  claim every name: Text, service: Text {
-    result.get(name)?.get(service) == lowest_of(layers_of(domains), name, service)
-  }
+pub fn by_domain_and_service(domains: [Domain], paths: Paths) -> Outers {
+  claim are_outers(result, layers_of(domains, paths.routes))
 
   var lowest = Map<Text, Map<Text, Layer>>()
   for at, domain in domains {
     invariant every name: Text, service: Text {
-      lowest.get(name)?.get(service) == lowest_of(layers_of(domains[..at]), name, service)
+      lowest.get(name)?.get(service)
+        == lowest_of(layers_of(domains[..at], paths.routes), name, service)
     }
 
-    spec earlier = layers_of(domains[..at])
-    spec own = domain.associations.map(each => as_layer(domain, each))
-    prove layers_of(domains[..at + 1]) == earlier + own
+    spec earlier = layers_of(domains[..at], paths.routes)
+    spec own = domain.associations.map(each => as_layer(domain, each, paths.routes))
+    prove layers_of(domains[..at + 1], paths.routes) == earlier + own
     proof { other_domains_keep_their_lowest(earlier, own, domain.name) }
 
     edit by_service = lowest.get_or_insert(domain.name, Map())
@@ -177,7 +210,7 @@ fn by_domain_and_service(domains: [Domain]) -> Map<Text, Map<Text, Layer>> {
         continue
       }
 
-      by_service[association.service] = layer_of(domain, association)
+      by_service[association.service] = layer_of(domain, association, paths)
     }
   }
 
@@ -196,7 +229,8 @@ proof fn other_domains_keep_their_lowest(earlier: [Layer], added: [Layer], domai
 }
 
 // The harm, stated on the domains as they were written: of two associations on one service, neither
-// has the other's level, and one that's inside the other never has the higher level.
+// has the other's level if there's no path, and one that's inside the other never has the higher
+// level.
 pub proof fn clean_levels_never_clash(
   domains: [Domain],
   one_domain: Domain,
@@ -204,11 +238,12 @@ pub proof fn clean_levels_never_clash(
   other_domain: Domain,
   other: Association,
 ) {
-  require increase_strictly(domains)
+  require increase_strictly(layers_of(domains, placing.routes_of(domains)))
   require domains.has(one_domain), one_domain.associations.has(one)
   require domains.has(other_domain), other_domain.associations.has(other)
   require one_domain.place.file != other_domain.place.file or one.line != other.line
   require one.service == other.service
   claim one_domain.level != other_domain.level
+    or any domain in domains { domain.paths.any(path => path.service == one.service) }
   claim if one.inside == other_domain.name { one_domain.level < other_domain.level }
 }

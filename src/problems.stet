@@ -21,6 +21,7 @@ pub type Cause =
   | no_path(service: Text)
   | off_path(path: Place)
   | too_few_points
+  | crossing(first: Place)
   | shared_level(service: Text, level: Level, first: Place)
   | level_not_below(level: Level, outer_level: Level, outer: Place)
   | no_outer(domain: Text, service: Text)
@@ -69,6 +70,7 @@ fn Cause.message(self) -> Text {
     :no_path(service) => "no file that parses has a path for service {service}"
     :off_path(path) => "endpoint isn't at a point on the path at {path.text()}"
     :too_few_points => "association needs endpoints at two different points"
+    :crossing(first) => "crosses the association at {first.text()}"
     :shared_level(service, level, first) =>
       "service {service} is already monitored at level {level}, by {first.text()}"
     :level_not_below(level, outer_level, outer) =>

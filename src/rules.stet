@@ -1,15 +1,21 @@
 // Applies every rule to the domains that parsed.
 import ./domains { Domain }
 import ./endpoints
-import ./levels
+import ./levels { Layer }
 import ./names
+import ./nesting
 import ./placing { Paths, routes_of }
 import ./problems { Problem }
+
+pub spec fn layers_in(domains: [Domain]) -> [Layer] {
+  levels.layers_of(domains, routes_of(domains))
+}
 
 pub spec fn are_kept(domains: [Domain]) -> Bool {
   names.domains_differ(domains)
     and placing.are_kept(domains, routes_of(domains))
-    and levels.increase_strictly(domains)
+    and levels.increase_strictly(layers_in(domains))
+    and nesting.are_all_nested(layers_in(domains))
     and every domain in domains { are_kept_within(domain) }
 }
 
@@ -17,7 +23,8 @@ pub spec fn are_kept(domains: [Domain]) -> Bool {
 pub spec fn is_error(problem: Problem, domains: [Domain]) -> Bool {
   names.is_domain_error(problem, domains)
     or placing.is_error(problem, domains, routes_of(domains))
-    or levels.is_error(problem, domains)
+    or levels.is_error(problem, layers_in(domains))
+    or nesting.is_hop_error(problem, layers_in(domains))
     or any domain in domains { is_error_within(problem, domain) }
 }
 
@@ -29,9 +36,12 @@ pub fn check(domains: [Domain]) -> List<Problem> {
   }
 
   paths = Paths.of(domains)
+  layers = levels.list_layers(domains, paths)
+  outers = levels.by_domain_and_service(domains, paths)
   names.check_domains(domains)
     + placing.check(domains, paths)
-    + levels.check(domains)
+    + nesting.check_hops(layers, outers)
+    + levels.check(layers, outers)
     + domains.flat_map(domain => check_within(domain))
 }
 

@@ -20,15 +20,17 @@ proof fn endpoint_has_own_line(
 }
 
 proof fn layers_are_associations(domains: [Domain]) {
-  claim every layer in layers_of(domains) {
+  claim every layer in layers_of(domains, routes_of(domains)) {
     any domain in domains {
-      any association in domain.associations { layer == as_layer(domain, association) }
+      any association in domain.associations {
+        layer == as_layer(domain, association, routes_of(domains))
+      }
     }
   }
 
   claim every domain in domains {
     every association in domain.associations {
-      layers_of(domains).has(as_layer(domain, association))
+      layers_of(domains, routes_of(domains)).has(as_layer(domain, association, routes_of(domains)))
     }
   }
 }
@@ -48,7 +50,7 @@ spec fn are_ascending(layers: [Layer]) -> Bool {
 
 proof fn layers_ascend(domains: [Domain]) {
   require are_in_order(domains)
-  claim are_ascending(layers_of(domains))
+  claim are_ascending(layers_of(domains, routes_of(domains)))
 
   if domains.size > 0 {
     layers_ascend(domains[..domains.size - 1])
@@ -64,7 +66,7 @@ proof fn error_is_at_fault(problem: Problem, line: Int, domain: Domain, domains:
   layers_are_associations(domains)
   layers_ascend(domains)
 
-  prove if levels.is_nesting_error(problem, layers_of(domains)) {
+  prove if levels.is_nesting_error(problem, layers_of(domains, routes_of(domains))) {
     domain.associations.any(each => each.line == line and is_nested_wrongly(each, domain, domains))
   }
 }
@@ -138,10 +140,11 @@ proof fn taken_level_has_error(association: Association, domain: Domain, domains
 
   layers_are_associations(domains)
   layers_ascend(domains)
-  layer = as_layer(domain, association)
-  at = layers_of(domains).find(layer) else return
-  first =
-    layers_of(domains)[..at].first_where(earlier => levels.are_tied(earlier, layer)) else return
+  layer = as_layer(domain, association, routes_of(domains))
+  at = layers_of(domains, routes_of(domains)).find(layer) else return
+  first = layers_of(domains, routes_of(domains))[..at]
+      .first_where(earlier => levels.are_tied(earlier, layer))
+    else return
   is_example(
     :shared_level(layer.service, layer.level, first.place),
     association.line,
@@ -157,7 +160,8 @@ proof fn wrong_nesting_has_error(association: Association, domain: Domain, domai
 
   layers_are_associations(domains)
   outer_name = association.inside else return
-  if levels.lowest_of(layers_of(domains), outer_name, association.service) is some(outer) {
+  if levels.lowest_of(layers_of(domains, routes_of(domains)), outer_name, association.service)
+      is some(outer) {
     is_example(
       :level_not_below(domain.level, outer.level, outer.place),
       association.line,
