@@ -51,6 +51,7 @@ pub spec fn layers_of(domains: [Domain], routes: [Route]) -> [Layer] {
 }
 
 pub fn list_layers(domains: [Domain], paths: Paths) -> List<Layer> {
+  from domains
   claim result == layers_of(domains, paths.routes)
 
   domains.flat_map(domain => domain.associations.map(each => layer_of(domain, each, paths)))

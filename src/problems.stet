@@ -25,6 +25,7 @@ pub type Cause =
   | shared_level(service: Text, level: Level, first: Place)
   | level_not_below(level: Level, outer_level: Level, outer: Place)
   | no_outer(domain: Text, service: Text)
+  | not_within(domain: Text)
 
 // One line, as in `east.domain:4: what's wrong`.
 pub fn Problem.text(self) -> Text {
@@ -77,5 +78,6 @@ fn Cause.message(self) -> Text {
       "level {level} must be below level {outer_level} of the outer association, at {outer.text()}"
     :no_outer(domain, service) =>
       "no file that parses has a domain {domain} that monitors service {service}"
+    :not_within(domain) => "isn't within any association of domain {domain}"
   }
 }

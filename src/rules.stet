@@ -1,6 +1,7 @@
 // Applies every rule to the domains that parsed.
 import ./domains { Domain }
 import ./endpoints
+import ./enclosure
 import ./levels { Layer }
 import ./names
 import ./nesting
@@ -16,6 +17,7 @@ pub spec fn are_kept(domains: [Domain]) -> Bool {
     and placing.are_kept(domains, routes_of(domains))
     and levels.increase_strictly(layers_in(domains))
     and nesting.are_all_nested(layers_in(domains))
+    and enclosure.is_kept(layers_in(domains))
     and every domain in domains { are_kept_within(domain) }
 }
 
@@ -25,6 +27,7 @@ pub spec fn is_error(problem: Problem, domains: [Domain]) -> Bool {
     or placing.is_error(problem, domains, routes_of(domains))
     or levels.is_error(problem, layers_in(domains))
     or nesting.is_hop_error(problem, layers_in(domains))
+    or enclosure.is_error(problem, layers_in(domains))
     or any domain in domains { is_error_within(problem, domain) }
 }
 
@@ -42,6 +45,7 @@ pub fn check(domains: [Domain]) -> List<Problem> {
     + placing.check(domains, paths)
     + nesting.check_hops(layers, outers)
     + levels.check(layers, outers)
+    + enclosure.check(layers, domains, paths)
     + domains.flat_map(domain => check_within(domain))
 }
 

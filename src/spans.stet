@@ -13,10 +13,11 @@ pub fn Span.covers(self, other: Span) -> Bool { @start <= other.start and other.
 pub data Extent { level: Level, span: Span }
 
 // What another association on the same service may do to one.
-pub type Relation = crosses | ties | encloses_from_below
+pub type Relation = covers | crosses | ties | encloses_from_below
 
 pub fn Relation.holds(self, other: Extent, one: Extent) -> Bool {
   match self {
+    :covers => other.span.covers(one.span)
     :crosses => other.span.shares_hop(one.span)
       and not other.span.covers(one.span)
       and not one.span.covers(other.span)

@@ -1,0 +1,81 @@
+// The rule that `inside` agrees with the path: the domain that it names has to cover the
+// association.
+import ./domains { Domain }
+import ./finder { Finder, relates }
+import ./levels { Layer, layers_of }
+import ./placing { Paths }
+import ./problems { Problem }
+
+// The domain has associations on this one's service, all placed, but none covers it.
+pub spec fn is_outside(inner: Layer, domain: Text, layers: [Layer]) -> Bool {
+  inner.placement is :placed(_)
+    and any outer in layers { outer.domain == domain and outer.service == inner.service }
+    and every outer in layers {
+      if outer.domain == domain and outer.service == inner.service {
+        outer.placement is :placed(_) and not relates(outer, :covers, inner)
+      }
+    }
+}
+
+pub spec fn is_kept(layers: [Layer]) -> Bool {
+  every inner in layers {
+    if inner.inside is some(domain) { not is_outside(inner, domain, layers) }
+  }
+}
+
+pub spec fn is_error(problem: Problem, layers: [Layer]) -> Bool {
+  any inner in layers {
+    problem.is_at(inner.place.file, inner.place.line)
+      and inner.inside is some(domain)
+      and is_outside(inner, domain, layers)
+      and problem.cause == :not_within(domain)
+  }
+}
+
+pub fn check(layers: [Layer], domains: [Domain], paths: Paths) -> List<Problem> {
+  proved require layers == layers_of(domains, paths.routes)
+  claim result.is_empty() == is_kept(layers)
+  claim every problem: Problem { result.has(problem) == is_error(problem, layers) }
+
+  if layers.all(layer => layer.inside is none or layer.placement is not :placed(_)) { return [] }
+  by_name = layers_by_domain(domains, paths)
+  var outers = Map<Text, Outer>()
+  for name, own in by_name { outers[name] = Outer.of(own) }
+
+  layers.filter_map(inner => {
+    domain = try inner.inside
+    outer = try outers.get(domain)
+    if outer.leaves_out(inner) { inner.problem(:not_within(domain)) } else { none }
+  })
+}
+
+// This goes by domain and not by layer, so that a long name is hashed only once.
+fn layers_by_domain(domains: [Domain], paths: Paths) -> Map<Text, List<Layer>> {
+  from domains
+
+  var by_name = Map<Text, List<Layer>>()
+  for at, domain in domains {
+    by_name.get_or_insert(domain.name, []).append(levels.list_layers(domains[at..at + 1], paths))
+  }
+
+  by_name
+}
+
+// The associations that a domain's name stands for.
+type Outer { finder: Finder, is_all_placed: Map<Text, Bool> }
+
+fn Outer.of(layers: [Layer]) -> Outer {
+  var is_all_placed = Map<Text, Bool>()
+  for layer in layers {
+    edit so_far = is_all_placed.get_or_insert(layer.service, true)
+    if layer.placement is not :placed(_) { so_far = false }
+  }
+
+  Outer { finder: Finder.of(layers), is_all_placed }
+}
+
+fn Outer.leaves_out(self, inner: Layer) -> Bool {
+  inner.placement is :placed(_)
+    and @is_all_placed.get(inner.service) == true
+    and @finder.first(:covers, inner) is none
+}
