@@ -59,6 +59,8 @@ None.
   and names the first that covers it with more hops and a lower level.
 - An association gets each kind of error once at most. If `inside` gives it a `must be below` error,
   its hops add no second one.
+- Errors on one line come in this order: placing, a crossing, a tie, a level that's too high, the
+  other errors of `inside`, and then a repeated name or a wrong ID.
 - An association with an endpoint that's off the path isn't also told that it needs two points.
 - An association that says it's `inside` its own domain counts as covering itself, so it gets only
   the `must be below` error. If two domains share a name, `inside` means the associations of both.

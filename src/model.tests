@@ -1,5 +1,5 @@
-// A slow, plain model of the rules, written from SPEC.md and README.md. It uses none of the
-// program's code. Names are drawn from a few, so that they often meet.
+// A slow, plain model of the rules, written from SPEC.md, README.md and NOTES.md. It uses none of
+// the program's code. Names are drawn from a few, so that they often meet.
 
 pub type DomainName = east | west | provider
 pub type Name = one | two
@@ -12,20 +12,36 @@ pub table Id | value: Int {
   too_high   | 8192
 }
 
-type Level = Int where 0 <= it <= 7
-type Ids = List<Id> where it.size <= 3
-type Associations = List<Association> where it.size <= 2
+pub type Point = p | q | r | s | t
 
-pub data Association { name: Name, service: Name, inside: DomainName?, ids: Ids }
-pub data Draft { name: DomainName, level: Level, associations: Associations, bad_line: BadLine? }
-
-// A last line that keeps a file from parsing.
-pub table BadLine | words: Str {
-  unknown_keyword | "oops"
-  hash_in_word    | "association spare service one#old"
+pub table Layout | points: List<Point> {
+  short          | [:r, :q]
+  long           | [:p, :q, :r, :s, :t]
+  shuffled       | [:r, :p, :t, :q, :s]
 }
 
-fn Draft.is_broken(self) -> Bool { @bad_line is not none }
+pub type Level = Int where 0 <= it <= 7
+type Ids = List<Id> where it.size <= 3
+type Points = List<Point> where it.size <= 3
+type Associations = List<Association> where it.size <= 2
+type Paths = List<(Name, Layout)> where it.size <= 2
+
+// Each endpoint is at the point in its own position, or has no `at` if the points have run out.
+pub data Association { name: Name, service: Name, inside: DomainName?, ids: Ids, points: Points }
+
+pub data Draft {
+  name: DomainName,
+  level: Level,
+  associations: Associations,
+  paths: Paths = [],
+  bad_line: BadLine? = none,
+}
+
+// A last line that keeps a file from parsing.
+pub table BadLine | words: Str                          | error: Str {
+  unknown_keyword | "oops"                              | "expected `domain`, `path`, `association` or `endpoint`"
+  hash_in_word    | "association spare service one#old" | "`#` can't be inside a word; put a space before a comment"
+}
 
 // Each association takes four lines, whatever it has, so its line follows from its position.
 fn line_of(position: Int) -> Int { 2 + 4 * position }
@@ -35,69 +51,224 @@ pub fn Draft.text(self) -> Text {
   for each in @associations {
     nesting = if each.inside is some(outer) { " inside {outer}" } else { "" }
     text.add("association {each.name} service {each.service}{nesting}\n")
-    for id in each.ids { text.add("  endpoint {id.value}\n") }
+    for at, id in each.ids {
+      position = if each.points.get(at) is some(point) { " at {point}" } else { "" }
+      text.add("  endpoint {id.value}{position}\n")
+    }
+
     text.add("\n".repeat(3 - each.ids.size))
+  }
+
+  for (service, path) in @paths {
+    text.add("path {service} {path.points.map(point => "{point}").join(" ")}\n")
   }
 
   if @bad_line is some(bad) { "{text}{bad.words}\n" } else { text }
 }
 
-// The file and any line of each error that a folder of these files has, in the order of the report.
-// A name that doesn't end in .domain has to be nearly right.
+// A path or an association in a file that parses. `place` is its file and line.
+data WrittenPath { place: Text, service: Name, points: List<Point> }
+
+// `hops` is empty unless the association is placed. A hop is named by the point that it leaves.
+data Written { place: Text, domain: DomainName, level: Level, service: Name, hops: Set<Point> }
+
+fn Written.covers(self, other: Written) -> Bool { @hops.has_all(other.hops) }
+
+fn hops_of(association: Association, path: [Point]) -> Set<Point> {
+  used = association.points.first_items(association.ids.size)
+  var hops = Set<Point>()
+  if used.size < association.ids.size or used.any(point => not path.has(point)) { return hops }
+  for at, point in path {
+    if path[..at + 1].any(each => used.has(each)) and path[at + 1..].any(each => used.has(each)) {
+      hops.add(point)
+    }
+  }
+
+  hops
+}
+
+// What the files that parse say, in order of file and line.
+data Network {
+  domains: List<(Text, DomainName)> = [],
+  paths: List<WrittenPath> = [],
+  associations: List<Written> = [],
+}
+
+fn Network.path_for(self, service: Name) -> WrittenPath? {
+  @paths.first_where(path => path.service == service)
+}
+
+fn network_of(folder: Map<Text, Draft>) -> Network {
+  files = folder.keys()
+    .sorted()
+    .filter(file => file.ends_with(".domain") and folder[file].bad_line is none)
+  var network = Network {}
+  for file in files {
+    draft = folder[file]
+    network.domains.push((file, draft.name))
+    for at, (service, path) in draft.paths {
+      place = "{file}:{line_of(draft.associations.size) + at}"
+      network.paths.push(WrittenPath { place, service, points: path.points })
+    }
+  }
+
+  for file in files {
+    draft = folder[file]
+    for position, each in draft.associations {
+      hops = if network.path_for(each.service) is some(path) {
+        hops_of(each, path.points)
+      } else {
+        Set()
+      }
+
+      place = "{file}:{line_of(position)}"
+      network.associations.push(Written {
+        place,
+        domain: draft.name,
+        level: draft.level,
+        service: each.service,
+        hops,
+      })
+    }
+  }
+
+  network
+}
+
+// The errors that a folder of these files has, in the order of the report. A name that doesn't end
+// in .domain has to be nearly right.
 pub fn expected_errors(folder: Map<Text, Draft>) -> List<Text> {
-  var checked = copy folder
-  checked.retain((file, _) => file.ends_with(".domain"))
+  network = network_of(folder)
+  folder.keys().sorted().flat_map(file => errors_in(file, folder[file], network))
+}
+
+fn errors_in(file: Str, draft: Draft, network: Network) -> List<Text> {
+  if not file.ends_with(".domain") {
+    return ["{file}: isn't checked, since its name doesn't end in `.domain`"]
+  }
+
+  paths_line = line_of(draft.associations.size)
+  if draft.bad_line is some(bad) {
+    return ["{file}:{paths_line + draft.paths.size}: {bad.error}"]
+  }
 
   var errors = List<Text>()
-  for file in folder.keys().sorted() {
-    if checked.has(file) {
-      for line in faulty_lines(checked, file).sorted() { errors.push("{file}:{line}") }
-    } else {
-      errors.push(file)
+  if network.domains.first_where(((_, name)) => name == draft.name) is some((first, _))
+      and first != file {
+    errors.push("{file}:1: domain {draft.name} is already defined, at {first}:1")
+  }
+
+  for position, association in draft.associations {
+    line = line_of(position)
+    for error in placing_errors(association, network)
+        + level_errors("{file}:{line}", association, network) {
+      errors.push("{file}:{line}: {error}")
+    }
+
+    if draft.associations[..position].find_where(other => other.name == association.name)
+        is some(first) {
+      errors.push(
+        "{file}:{line}: association {association.name} is already defined in this domain, on line {line_of(first)}"
+      )
+    }
+
+    for at in 0..association.ids.size {
+      for error in endpoint_errors(at, association, line, network) {
+        errors.push("{file}:{line + 1 + at}: {error}")
+      }
+    }
+  }
+
+  for at, (service, _) in draft.paths {
+    place = "{file}:{paths_line + at}"
+    if network.path_for(service) is some(first) and first.place != place {
+      errors.push("{place}: service {service} already has a path, at {first.place}")
     }
   }
 
   errors
 }
 
-fn faulty_lines(folder: Map<Text, Draft>, file: Str) -> List<Int> {
-  draft = folder[file]
-  if draft.is_broken() { return [line_of(draft.associations.size)] }
-
-  var lines = List<Int>()
-  if folder.any(
-    (path, other) => path < file and not other.is_broken() and other.name == draft.name
-  ) {
-    lines.push(1)
+fn placing_errors(association: Association, network: Network) -> List<Text> {
+  used = association.points.first_items(association.ids.size)
+  path = network.path_for(association.service) else {
+    if used.is_empty() { return [] }
+    return ["no file that parses has a path for service {association.service}"]
   }
 
-  for position, association in draft.associations {
-    line = line_of(position)
-    if draft.associations[..position].any(other => other.name == association.name) {
-      lines.push(line)
-    }
+  are_on_path = used.size == association.ids.size and used.all(point => path.points.has(point))
+  if are_on_path and Set.of(used).size < 2 {
+    ["association needs endpoints at two different points"]
+  } else {
+    []
+  }
+}
 
-    var is_tied = false, outer_levels = List<Int>()
-    for path, other in folder {
-      for other_position, neighbor in other.associations {
-        if other.is_broken() or neighbor.service != association.service { continue }
-        is_earlier = path < file or (path == file and other_position < position)
-        if is_earlier and other.level == draft.level { is_tied = true }
-        if association.inside == other.name { outer_levels.push(other.level) }
-      }
-    }
+fn level_errors(place: Str, association: Association, network: Network) -> List<Text> {
+  peers = network.associations.filter(other => other.service == association.service)
+  at = peers.find_where(other => other.place == place) else panic("its file parses")
+  own = peers[at]
+  has_path = network.path_for(own.service) is not none
+  var errors = List<Text>()
 
-    if is_tied { lines.push(line) }
-    is_enclosed = outer_levels.size > 0 and outer_levels.all(level => level > draft.level)
-    if association.inside is not none and not is_enclosed { lines.push(line) }
+  sharing = peers[..at].filter(other => other.hops.has_any(own.hops))
+  if sharing.first_where(other => not other.covers(own) and not own.covers(other)) is some(first) {
+    errors.push("crosses the association at {first.place}")
+  }
 
-    for at, id in association.ids {
-      if id is :too_low | :too_high { lines.push(line + 1 + at) }
-      if association.ids[..at].has(id) { lines.push(line + 1 + at) }
+  rivals = if has_path { sharing[..] } else { peers[..at] }
+  if rivals.first_where(other => other.level == own.level) is some(first) {
+    errors.push("service {own.service} is already monitored at level {own.level}, by {first.place}")
+  }
+
+  named = peers.filter(other => association.inside == other.domain)
+  lowest_named = named.filter(other => other.level <= own.level).min_by(other => other.level)
+  first_covering = peers.first_where(other => {
+    own.hops.size > 0
+      and other.covers(own)
+      and other.hops.size > own.hops.size
+      and other.level < own.level
+  })
+
+  if (lowest_named else first_covering) is some(outer) {
+    errors.push(
+      "level {own.level} must be below level {outer.level} of the outer association, at {outer.place}"
+    )
+  }
+
+  if association.inside is some(domain) {
+    if named.is_empty() {
+      errors.push("no file that parses has a domain {domain} that monitors service {own.service}")
+    } else if own.hops.size > 0
+        and named.all(other => other.hops.size > 0 and not other.covers(own)) {
+      errors.push("isn't within any association of domain {domain}")
     }
   }
 
-  lines
+  errors
+}
+
+fn endpoint_errors(
+  at: Int,
+  association: Association,
+  association_line: Int,
+  network: Network,
+) -> List<Text> {
+  var errors = List<Text>()
+  if network.path_for(association.service) is some(path)
+      and not path.points.any(point => association.points.get(at) == point) {
+    errors.push("endpoint isn't at a point on the path at {path.place}")
+  }
+
+  id = association.ids[at]
+  if id is :too_low | :too_high { errors.push("endpoint ID {id.value} is outside 1 to 8191") }
+  if association.ids[..at].find(id) is some(first) {
+    errors.push(
+      "endpoint ID {id.value} is already used in this association, on line {association_line + 1 + first}"
+    )
+  }
+
+  errors
 }
 
 // Whether the last report in `output` has exactly the errors of `folder`.
@@ -105,7 +276,7 @@ pub fn ends_with_report_on(output: Str, folder: Map<Text, Draft>) -> Bool {
   [.., closing_line] = output.lines() else return false
   lines = output.lines()[..output.lines().size - 1]
   previous_end = lines.find_last_where(line => line.contains("clean: ")) else -1
-  printed = lines[previous_end + 1..].map(line => copy line.cut_text(": ").0)
+  printed = lines[previous_end + 1..].map(line => copy line)
   expected = expected_errors(folder)
   printed == expected and closing_line.starts_with("clean: ") == expected.is_empty()
 }

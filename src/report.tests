@@ -139,11 +139,82 @@ test "a `path` or an `at` that's written wrongly is a parse error" {
   ]
 }
 
-test "the errors are exactly the model's" (drafts: List<model.Draft>) {
+fn agrees_with_model(drafts: [model.Draft]) -> Bool {
   var folder_model = Map<Text, model.Draft>()
   for at, draft in drafts { folder_model["{at.zero_pad(6)}.domain"] = draft }
   files = folder_model.map((name, draft) => File { name, contents: :bytes(draft.text().bytes) })
-  expect model.ends_with_report_on(validate(files).text(), folder_model)
+  model.ends_with_report_on(validate(files).text(), folder_model)
+}
+
+test "the errors are exactly the model's" (drafts: List<model.Draft>) {
+  expect agrees_with_model(drafts)
+}
+
+test "the errors are the model's in a folder with no `path` and no `at`" (
+  drafts: List<model.Draft>,
+) {
+  expect agrees_with_model(drafts.map(draft => {
+    associations = draft.associations.map(each => model.Association { ..each, points: [] })
+    model.Draft { ..draft, associations, paths: [] }
+  }))
+}
+
+// A domain with one association, which runs between two points.
+data Stretch {
+  name: model.DomainName,
+  level: model.Level,
+  inside: model.DomainName?,
+  ends: (model.Point, model.Point),
+}
+
+fn on_one_path(stretches: [Stretch]) -> List<model.Draft> {
+  List.filled_by(stretches.size, at => {
+    Stretch { name, level, inside, ends } = stretches[at]
+    association = model.Association {
+      name: :one,
+      service: :one,
+      inside,
+      ids: [:lowest, :middle],
+      points: [ends.0, ends.1],
+    }
+
+    model.Draft {
+      name,
+      level,
+      associations: [association],
+      paths: if at == 0 { [(:one, :long)] } else { [] },
+    }
+  })
+}
+
+// Few associations of a generated draft are placed, so here most of them are.
+test "the errors are the model's where many associations are on one path" (
+  stretches: List<Stretch>,
+) {
+  expect agrees_with_model(on_one_path(stretches))
+}
+
+test "the errors are the model's for any three associations on three hops" {
+  set_time_limit(120s)
+  spans: List<(model.Point, model.Point)> = [
+    (:p, :q),
+    (:q, :r),
+    (:r, :s),
+    (:p, :r),
+    (:q, :s),
+    (:p, :s),
+  ]
+  east = Stretch { name: :east, level: each(1..=3), inside: none, ends: spans[each(0..6)] }
+  inside = each<model.DomainName?>(none, :provider)
+  for level in 1..=3 {
+    for west_ends in spans {
+      for ends in spans {
+        west = Stretch { name: :west, level: 2, inside, ends: west_ends }
+        provider_stretch = Stretch { name: :provider, level, inside: none, ends }
+        expect agrees_with_model(on_one_path([east, west, provider_stretch]))
+      }
+    }
+  }
 }
 
 // The closing line of the report on these files, which has to be made within 64 MB.
