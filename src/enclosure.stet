@@ -77,5 +77,5 @@ fn Outer.of(layers: [Layer]) -> Outer {
 fn Outer.leaves_out(self, inner: Layer) -> Bool {
   inner.placement is :placed(_)
     and @is_all_placed.get(inner.service) == true
-    and @finder.first(:covers, inner) is none
+    and @finder.first(:covers, inner, @finder.layers.size) is none
 }

@@ -1,6 +1,7 @@
 // Finds the first association that has a given relation to another, on the same service.
+import ./extent_tree { Entry, Tree }
 import ./levels { Layer }
-import ./spans { Extent, Relation }
+import ./spans { Relation }
 
 // Both are placed on one service, and the relation holds.
 pub spec fn relates(other: Layer, relation: Relation, one: Layer) -> Bool {
@@ -10,27 +11,46 @@ pub spec fn relates(other: Layer, relation: Relation, one: Layer) -> Bool {
     and relation.holds(theirs, own)
 }
 
-// A placed association, and its position among the layers.
-data Entry { at: Size, extent: Extent }
+// The entry is that of a placed association on this service.
+spec fn is_entry(entry: Entry, service: Text, layers: [Layer]) -> Bool {
+  entry.at < layers.size
+    and layers[entry.at].service == service
+    and layers[entry.at].extent() == entry.extent
+}
 
-pub type Finder { pub readonly layers: [Layer], by_service: Map<Text, List<Entry>> }
+pub type Finder { pub readonly layers: [Layer], by_service: Map<Text, Tree> }
+  claim every service: Text, entry: Entry {
+    (@by_service.get(service) is some(tree) and tree.entries().has(entry))
+      == is_entry(entry, service, @layers)
+  }
 
 pub fn Finder.of(layers: [Layer]) -> Finder {
-  var by_service = Map<Text, List<Entry>>()
+  claim result.layers == layers
+
+  var groups = Map<Text, List<Entry>>()
   for at, layer in layers {
+    invariant every service: Text, entry: Entry {
+      (groups.get(service) is some(group) and group.has(entry))
+        == is_entry(entry, service, layers[..at])
+    }
+
     if layer.extent() is some(extent) {
-      by_service.get_or_insert(layer.service, []).push(Entry { at, extent })
+      groups.get_or_insert(layer.service, []).push(Entry { at, extent })
     }
   }
 
+  var by_service = Map<Text, Tree>()
+  for service, group in groups { by_service[service] = Tree.of(group) }
   Finder { layers, by_service }
 }
 
-// Returns a position among the layers.
-pub fn Finder.first(self, relation: Relation, one: Layer) -> Size? {
-  claim result == @layers.find_where(other => relates(other, relation, one))
+// Returns the first of the layers before `limit` that has this relation to `one`.
+pub fn Finder.first(self, relation: Relation, one: Layer, limit: Size) -> read Layer? {
+  from self
+  proved require limit <= @layers.size
+  claim result == @layers[..limit].first_where(other => relates(other, relation, one))
 
   own = try one.extent()
-  entries = try @by_service.get(one.service)
-  entries.first_where(entry => relation.holds(entry.extent, own))?.at
+  first = (try @by_service.get(one.service)).first(relation, own, limit)
+  if first < limit { @layers[first] } else { none }
 }

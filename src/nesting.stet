@@ -55,20 +55,17 @@ fn causes_of(at: Size, others: Finder, outers: Outers) -> List<Cause> {
   proved require at < others.layers.size, levels.are_outers(outers, others.layers)
   claim every cause: Cause { result.has(cause) == is_cause(cause, at, others.layers) }
 
-  layers = others.layers
-  layer = layers[at]
+  layer = others.layers[at]
   var causes = List<Cause>()
-  if others.first(:crosses, layer) is some(first) and first < at {
-    causes.push(:crossing(layers[first].place))
+  if others.first(:crosses, layer, at) is some(first) { causes.push(:crossing(first.place)) }
+
+  if others.first(:ties, layer, at) is some(first) {
+    causes.push(:shared_level(layer.service, layer.level, first.place))
   }
 
-  if others.first(:ties, layer) is some(first) and first < at {
-    causes.push(:shared_level(layer.service, layer.level, layers[first].place))
-  }
-
-  if others.first(:encloses_from_below, layer) is some(first)
+  if others.first(:encloses_from_below, layer, others.layers.size) is some(first)
       and levels.inside_fault(layer, outers) is not some(:level_not_below(_, _, _)) {
-    causes.push(:level_not_below(layer.level, layers[first].level, layers[first].place))
+    causes.push(:level_not_below(layer.level, first.level, first.place))
   }
 
   causes
