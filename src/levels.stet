@@ -6,14 +6,14 @@ import ./problems { Cause, Problem }
 import ./repeats
 import ./spans { Extent }
 
-// An association, with what it takes from its domain and its service's path. The domain's name is
-// borrowed, since it may be long and have many associations.
+// An association, with what it takes from its domain and its service's path. The names are
+// borrowed, since a domain's may be long and have many associations.
 pub data Layer {
   place: Place,
   domain: Str,
   level: Level,
-  service: Text,
-  inside: Text?,
+  service: Str,
+  inside: Str?,
   placement: Placement,
 }
 
@@ -26,7 +26,7 @@ pub fn Layer.problem(self, take cause: Cause) -> Problem {
 }
 
 fn layer_of(domain: Domain, association: Association, paths: Paths) -> Layer {
-  from domain
+  from domain, association
 
   Layer {
     place: Place { file: domain.place.file, line: association.line },

@@ -128,11 +128,11 @@ fn parse_line(text: [u8]) -> Statement? {
 
 // Words are printable ASCII, so that an invisible character can't split one service into two that
 // look alike, and so that any name is safe to print.
-fn words_before_comment(text: [u8]) -> List<Text> {
+fn words_before_comment(text: [u8]) -> List<Str> {
   claim succeeds == grammar.are_printable(grammar.words_in(text))
   claim if succeeds { result == grammar.words_in(text) } else { fails :not_ascii }
 
-  var words = List<Text>()
+  var words = List<Str>()
   for word in text.words() {
     if word.starts_with("#") { break }
     if not word.all(byte => byte is '!'..='~') { fail SyntaxError.not_ascii }
@@ -147,12 +147,12 @@ fn parse_level(word: Str) -> Level {
   Level.of(number) else fail SyntaxError.bad_level
 }
 
-fn parse_points(words: [Text]) -> List<Text> {
+fn parse_points(words: [Str]) -> List<Text> {
   claim succeeds == not grammar.has_repeat(words)
   claim if succeeds { result == words } else { fails :repeated_point }
 
   if not repeats.find(words).is_empty() { fail SyntaxError.repeated_point }
-  words
+  words.map(word => copy word)
 }
 
 fn parse_id(word: Str) -> Int { word.to_int() else fail SyntaxError.bad_endpoint_id }

@@ -167,12 +167,21 @@ fn Report.error_count(self) -> Text {
 fn Report.summary(self) -> Text {
   claim result.starts_with("clean: ")
 
-  associations = @domains.flat_map(domain => domain.associations)
+  // This copies no endpoints, of which there may be millions.
+  var services = Set<Str>(), associations = 0, endpoints = 0
+  for domain in @domains {
+    for association in domain.associations {
+      services.add(association.service)
+      associations += 1
+      endpoints += association.endpoints.size
+    }
+  }
+
   counts = [
     @domains.size.with_noun("domain", "domains"),
-    associations.size.with_noun("association", "associations"),
-    Set.of(associations.map(each => each.service)).size.with_noun("service", "services"),
-    associations.flat_map(each => each.endpoints).size.with_noun("endpoint", "endpoints"),
+    associations.with_noun("association", "associations"),
+    services.size.with_noun("service", "services"),
+    endpoints.with_noun("endpoint", "endpoints"),
   ]
 
   "clean: {counts.join(", ")}"
