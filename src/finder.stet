@@ -40,7 +40,15 @@ pub fn Finder.of(layers: [Layer]) -> Finder {
   }
 
   var by_service = Map<Text, Tree>()
-  for service, group in groups { by_service[service] = Tree.of(group) }
+  for service, group in groups {
+    invariant every done: Text, entry: Entry {
+      (by_service.get(done) is some(tree) and tree.entries().has(entry))
+        == (not _rest.has(done) and is_entry(entry, done, layers))
+    }
+
+    by_service[service] = Tree.of(group)
+  }
+
   Finder { layers, by_service }
 }
 
@@ -51,6 +59,17 @@ pub fn Finder.first(self, relation: Relation, one: Layer, limit: Size) -> read L
   claim result == @layers[..limit].first_where(other => relates(other, relation, one))
 
   own = try one.extent()
-  first = (try @by_service.get(one.service)).first(relation, own, limit)
+  prove every at, other in @layers {
+    if other.service == one.service and other.extent() is some(extent) {
+      @by_service.get(one.service) is some(all) and all.entries().has(Entry { at, extent })
+    }
+  } by {
+    if other.extent() is some(extent) { prove is_entry(Entry { at, extent }, one.service, @layers) }
+  }
+
+  tree = try @by_service.get(one.service)
+  first = tree.first(relation, own, limit)
+  prove every at in 0..first { not relates(@layers[at], relation, one) }
+  prove first == limit or relates(@layers[first], relation, one)
   if first < limit { @layers[first] } else { none }
 }

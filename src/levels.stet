@@ -63,6 +63,7 @@ pub spec fn increase_strictly(layers: [Layer]) -> Bool {
 
 // The problem is at an association that breaks the rule, and what it says about that one is true.
 pub spec fn is_error(problem: Problem, layers: [Layer]) -> Bool {
+  opaque
   is_tie_error(problem, layers) or is_nesting_error(problem, layers)
 }
 
@@ -247,4 +248,17 @@ pub proof fn clean_levels_never_clash(
   claim one_domain.level != other_domain.level
     or any domain in domains { domain.paths.any(path => path.service == one.service) }
   claim if one.inside == other_domain.name { one_domain.level < other_domain.level }
+
+  routes = placing.routes_of(domains)
+  layers = layers_of(domains, routes)
+  prove layers.has(as_layer(one_domain, one, routes))
+  prove layers.has(as_layer(other_domain, other, routes))
+  if placing.route_for(one.service, routes) is some(route) {
+    prove any domain in domains {
+      domain.paths.any(path => placing.as_route(domain, path) == route)
+    }
+  } else {
+    prove placement_of(one, routes) is :no_path by { unfold placement_of(one, routes) 1 }
+    prove placement_of(other, routes) is :no_path by { unfold placement_of(other, routes) 1 }
+  }
 }

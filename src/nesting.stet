@@ -1,5 +1,7 @@
 // The rules on how the placed associations of a service are nested. Two that share no hop may have
 // any levels.
+part proofs/nesting
+
 import ./finder { Finder, relates }
 import ./levels { Layer, Outers }
 import ./problems { Cause, Problem }
@@ -18,6 +20,7 @@ pub spec fn are_all_nested(layers: [Layer]) -> Bool {
 }
 
 pub spec fn is_hop_error(problem: Problem, layers: [Layer]) -> Bool {
+  opaque
   any at, layer in layers {
     problem.is_at(layer.place.file, layer.place.line) and is_cause(problem.cause, at, layers)
   }
@@ -44,15 +47,31 @@ pub fn check_hops(layers: [Layer], outers: Outers) -> List<Problem> {
   others = Finder.of(layers)
   var problems = List<Problem>()
   for at, layer in layers {
+    invariant every problem: Problem {
+      problems.has(problem) == any done in 0..at {
+        problem.is_at(layers[done].place.file, layers[done].place.line)
+          and is_cause(problem.cause, done, layers)
+      }
+    }
+
     if layer.placement is not :placed(_) { continue }
     problems.append(causes_of(at, others, outers).map(cause => layer.problem(cause)))
+  }
+
+  prove if problems.is_empty() and levels.increase_strictly(layers) { are_all_nested(layers) } by {
+    no_error_means_nested(layers)
+  }
+
+  prove if are_all_nested(layers) { problems.is_empty() } by {
+    if problems.first() is some(first) { nested_means_no_error(first, layers) }
   }
 
   problems
 }
 
 fn causes_of(at: Size, others: Finder, outers: Outers) -> List<Cause> {
-  proved require at < others.layers.size, levels.are_outers(outers, others.layers)
+  require at < others.layers.size
+  proved require levels.are_outers(outers, others.layers)
   claim every cause: Cause { result.has(cause) == is_cause(cause, at, others.layers) }
 
   layer = others.layers[at]

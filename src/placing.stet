@@ -104,6 +104,7 @@ pub spec fn are_kept(domains: [Domain], routes: [Route]) -> Bool {
 }
 
 pub spec fn is_error(problem: Problem, domains: [Domain], routes: [Route]) -> Bool {
+  opaque
   is_path_error(problem, routes) or any domain in domains {
     any association in domain.associations {
       is_association_error(problem, domain.place.file, association, routes)

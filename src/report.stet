@@ -173,7 +173,8 @@ fn Report.summary(self) -> Text {
     for association in domain.associations {
       services.add(association.service)
       associations += 1
-      endpoints += association.endpoints.size
+      endpoints =
+        endpoints.checked_add(association.endpoints.size) else panic("they're all in memory")
     }
   }
 

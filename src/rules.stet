@@ -1,33 +1,20 @@
 // Applies every rule to the domains that parsed.
 import ./domains { Domain }
 import ./endpoints
-import ./enclosure
-import ./levels { Layer }
 import ./names
-import ./nesting
-import ./placing { Paths, routes_of }
 import ./problems { Problem }
-
-pub spec fn layers_in(domains: [Domain]) -> [Layer] {
-  levels.layers_of(domains, routes_of(domains))
-}
+import ./services
 
 pub spec fn are_kept(domains: [Domain]) -> Bool {
   names.domains_differ(domains)
-    and placing.are_kept(domains, routes_of(domains))
-    and levels.increase_strictly(layers_in(domains))
-    and nesting.are_all_nested(layers_in(domains))
-    and enclosure.is_kept(layers_in(domains))
+    and services.are_kept(domains)
     and every domain in domains { are_kept_within(domain) }
 }
 
 // The problem is a true account of a broken rule, at the line that broke it.
 pub spec fn is_error(problem: Problem, domains: [Domain]) -> Bool {
   names.is_domain_error(problem, domains)
-    or placing.is_error(problem, domains, routes_of(domains))
-    or levels.is_error(problem, layers_in(domains))
-    or nesting.is_hop_error(problem, layers_in(domains))
-    or enclosure.is_error(problem, layers_in(domains))
+    or services.is_error(problem, domains)
     or any domain in domains { is_error_within(problem, domain) }
 }
 
@@ -38,14 +25,8 @@ pub fn check(domains: [Domain]) -> List<Problem> {
     any domain in domains { problem.file == domain.place.file }
   }
 
-  paths = Paths.of(domains)
-  layers = levels.list_layers(domains, paths)
-  outers = levels.by_domain_and_service(domains, paths)
   names.check_domains(domains)
-    + placing.check(domains, paths)
-    + nesting.check_hops(layers, outers)
-    + levels.check(layers, outers)
-    + enclosure.check(layers, domains, paths)
+    + services.check(domains)
     + domains.flat_map(domain => check_within(domain))
 }
 

@@ -2,7 +2,7 @@
 import ./domains { Level }
 
 // The positions on the path of its two farthest endpoints. It has the hops between them.
-pub data Span { start: Size, end: Size }
+pub data Span { start: Size, end: Size } where start < end
 
 // Two that only meet at a point share none.
 pub fn Span.shares_hop(self, other: Span) -> Bool { @start < other.end and other.start < @end }

@@ -1,0 +1,62 @@
+// Applies the rules that compare the paths and associations of a service, across all the files.
+import ./domains { Domain }
+import ./enclosure
+import ./levels { Layer }
+import ./nesting
+import ./placing { Paths, routes_of }
+import ./problems { Problem }
+
+pub spec fn layers_in(domains: [Domain]) -> [Layer] {
+  levels.layers_of(domains, routes_of(domains))
+}
+
+pub spec fn are_kept(domains: [Domain]) -> Bool {
+  opaque
+  placing.are_kept(domains, routes_of(domains))
+    and nesting.are_all_nested(layers_in(domains))
+    and levels.increase_strictly(layers_in(domains))
+    and enclosure.is_kept(layers_in(domains))
+}
+
+pub spec fn is_error(problem: Problem, domains: [Domain]) -> Bool {
+  opaque
+  placing.is_error(problem, domains, routes_of(domains))
+    or nesting.is_hop_error(problem, layers_in(domains))
+    or levels.is_error(problem, layers_in(domains))
+    or enclosure.is_error(problem, layers_in(domains))
+}
+
+// Errors on one line are printed in the order that they have here.
+pub fn check(domains: [Domain]) -> List<Problem> {
+  claim result.is_empty() == are_kept(domains)
+  claim every problem: Problem { result.has(problem) == is_error(problem, domains) } by {
+    unfold is_error(problem, domains) 1
+  }
+
+  claim every problem in result {
+    any domain in domains { problem.file == domain.place.file }
+  } by {
+    errors_are_in_the_files(problem, domains)
+  }
+
+  paths = Paths.of(domains)
+  layers = levels.list_layers(domains, paths)
+  outers = levels.by_domain_and_service(domains, paths)
+  placing.check(domains, paths)
+    + nesting.check_hops(layers, outers)
+    + levels.check(layers, outers)
+    + enclosure.check(layers, domains, paths)
+}
+
+proof fn errors_are_in_the_files(problem: Problem, domains: [Domain]) {
+  require is_error(problem, domains)
+  claim any domain in domains { problem.file == domain.place.file }
+
+  prove every layer in layers_in(domains) {
+    any domain in domains { layer.place.file == domain.place.file }
+  }
+
+  prove every route in routes_of(domains) {
+    any domain in domains { route.place.file == domain.place.file }
+  }
+}
