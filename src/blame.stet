@@ -1,17 +1,22 @@
 // What an operator can rely on: a line of a file that parses has an error exactly when it's at
 // fault. Being at fault is stated here from README.md, on the domains as they were written, and
 // with none of the checks' own definitions. None of this runs.
-part proofs/blame
+part proofs/blame, proofs/blame_layers, proofs/blame_placing
 
-import ./domains { Association, Domain, Endpoint, Place, are_in_order }
+import ./domains { Association, Domain, Endpoint, Place, ServicePath, are_in_order }
+import ./enclosure
 import ./endpoints
+import ./finder { relates }
 import ./folder { File }
 import ./grammar { Line }
+import ./hops { covers, is_all_on, is_on, is_placed, path_of, share_a_hop }
 import ./levels { Layer, as_layer, layers_of }
-import ./placing { routes_of }
+import ./nesting
+import ./placing { Route, as_route, routes_of }
 import ./problems { Cause, Problem }
 import ./report
 import ./rules
+import ./services { layers_in }
 
 spec fn is_faulty_domain(domain: Domain, domains: [Domain]) -> Bool {
   any other in domains {
@@ -19,10 +24,23 @@ spec fn is_faulty_domain(domain: Domain, domains: [Domain]) -> Bool {
   }
 }
 
+spec fn is_faulty_path(path: ServicePath, domain: Domain, domains: [Domain]) -> Bool {
+  opaque
+  any other_domain in domains {
+    any other in other_domain.paths {
+      other.service == path.service
+        and is_before(other_domain.place.file, other.line, domain.place.file, path.line)
+    }
+  }
+}
+
 spec fn is_faulty_association(association: Association, domain: Domain, domains: [Domain]) -> Bool {
   has_taken_name(association, domain)
     or has_taken_level(association, domain, domains)
     or is_nested_wrongly(association, domain, domains)
+    or lacks_path_or_points(association, domains)
+    or has_clash(association, domain, domains)
+    or is_uncovered(association, domains)
 }
 
 spec fn has_taken_name(association: Association, domain: Domain) -> Bool {
@@ -31,9 +49,11 @@ spec fn has_taken_name(association: Association, domain: Domain) -> Bool {
   }
 }
 
-// Another association has this service and level, in an earlier file or on an earlier line.
+// The service has no path, and another association on it has this level, in an earlier file or on
+// an earlier line.
 spec fn has_taken_level(association: Association, domain: Domain, domains: [Domain]) -> Bool {
-  any other_domain in domains {
+  opaque
+  path_of(association.service, domains) is none and any other_domain in domains {
     other_domain.level == domain.level and any other in other_domain.associations {
       other.service == association.service
         and is_before(other_domain.place.file, other.line, domain.place.file, association.line)
@@ -47,6 +67,7 @@ spec fn is_before(file: Text, line: Int, next_file: Text, next_line: Int) -> Boo
 
 // What it says that it's inside doesn't exist, or doesn't have a higher level.
 spec fn is_nested_wrongly(association: Association, domain: Domain, domains: [Domain]) -> Bool {
+  opaque
   association.inside is not none
     and (not domains.any(outer => is_inside(association, outer))
       or domains.any(outer => is_inside(association, outer) and outer.level <= domain.level))
@@ -57,7 +78,76 @@ spec fn is_inside(association: Association, outer: Domain) -> Bool {
     and any other in outer.associations { other.service == association.service }
 }
 
-spec fn is_faulty_endpoint(endpoint: Endpoint, association: Association) -> Bool {
+// It uses `at` with no path, or its endpoints are on the path but at fewer than two points.
+spec fn lacks_path_or_points(association: Association, domains: [Domain]) -> Bool {
+  opaque
+  path = path_of(association.service, domains)
+    else return association.endpoints.any(endpoint => endpoint.point is not none)
+  is_all_on(association, path) and not is_placed(association, path)
+}
+
+spec fn has_clash(association: Association, domain: Domain, domains: [Domain]) -> Bool {
+  opaque
+  any other_domain in domains {
+    any other in other_domain.associations {
+      clashes(association, domain, other, other_domain, domains)
+    }
+  }
+}
+
+// The two share a hop. Either the other is earlier, and ties with this one or crosses it, or else
+// it has all of this one's hops and more, at a lower level.
+spec fn clashes(
+  one: Association,
+  domain: Domain,
+  other: Association,
+  other_domain: Domain,
+  domains: [Domain],
+) -> Bool {
+  opaque
+  path = path_of(one.service, domains) else return false
+  if other.service != one.service or not is_placed(one, path) or not is_placed(other, path) {
+    return false
+  }
+
+  is_earlier = is_before(other_domain.place.file, other.line, domain.place.file, one.line)
+  share_a_hop(one, other, path)
+    and ((is_earlier and other_domain.level == domain.level)
+      or (is_earlier and not covers(one, other, path) and not covers(other, one, path))
+      or (covers(other, one, path)
+        and not covers(one, other, path)
+        and other_domain.level < domain.level))
+}
+
+// What it says that it's inside has associations on the service, all placed, and none covers it.
+spec fn is_uncovered(association: Association, domains: [Domain]) -> Bool {
+  opaque
+  path_of(association.service, domains) is some(path)
+    and is_placed(association, path)
+    and domains.any(outer => is_inside(association, outer))
+    and every outer in domains {
+      every other in outer.associations {
+        if association.inside == outer.name and other.service == association.service {
+          is_placed(other, path) and not covers(other, association, path)
+        }
+      }
+    }
+}
+
+spec fn is_faulty_endpoint(
+  endpoint: Endpoint,
+  association: Association,
+  domains: [Domain],
+) -> Bool {
+  has_wrong_id(endpoint, association) or is_off_path(endpoint, association, domains)
+}
+
+spec fn is_off_path(endpoint: Endpoint, association: Association, domains: [Domain]) -> Bool {
+  opaque
+  path_of(association.service, domains) is some(path) and not is_on(endpoint, path.points)
+}
+
+spec fn has_wrong_id(endpoint: Endpoint, association: Association) -> Bool {
   endpoint.id < 1
     or endpoint.id > 8191
     or any other in association.endpoints { other.line < endpoint.line and other.id == endpoint.id }
@@ -65,10 +155,11 @@ spec fn is_faulty_endpoint(endpoint: Endpoint, association: Association) -> Bool
 
 spec fn is_faulty_line(line: Int, domain: Domain, domains: [Domain]) -> Bool {
   (line == domain.place.line and is_faulty_domain(domain, domains))
+    or any path in domain.paths { line == path.line and is_faulty_path(path, domain, domains) }
     or any association in domain.associations {
       (line == association.line and is_faulty_association(association, domain, domains))
         or any endpoint in association.endpoints {
-          line == endpoint.line and is_faulty_endpoint(endpoint, association)
+          line == endpoint.line and is_faulty_endpoint(endpoint, association, domains)
         }
     }
 }
@@ -123,7 +214,7 @@ pub proof fn exactly_the_faulty_endpoints_are_blamed(
   require domain.associations.has(association), association.endpoints.has(endpoint)
 
   claim is_blamed(found.problems, domain, endpoint.line)
-    == is_faulty_endpoint(endpoint, association)
+    == is_faulty_endpoint(endpoint, association, found.domains)
 
   exactly_the_faulty_lines_are_blamed(files, domain, endpoint.line)
   endpoint_has_own_line(endpoint, association, domain, found.domains)
@@ -155,6 +246,8 @@ pub proof fn clean_files_have_good_ids(files: [File], file: File) {
     [grammar.lines_of(domain)[0]],
     domain.associations.flat_map(each => grammar.lines_of_association(each)),
   )
+
+  if file.contents is :bytes(bytes) { paths_spoil_no_ids(grammar.lines_in(bytes)) }
 }
 
 // Wherever a `#` is inside a word of this line, an earlier word or this one began a comment.

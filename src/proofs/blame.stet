@@ -16,46 +16,8 @@ proof fn endpoint_has_own_line(
 ) {
   require domain.has_ascending_lines(), domain.associations.has(association)
   require association.endpoints.has(endpoint)
-  claim is_faulty_line(endpoint.line, domain, domains) == is_faulty_endpoint(endpoint, association)
-}
-
-proof fn layers_are_associations(domains: [Domain]) {
-  claim every layer in layers_of(domains, routes_of(domains)) {
-    any domain in domains {
-      any association in domain.associations {
-        layer == as_layer(domain, association, routes_of(domains))
-      }
-    }
-  }
-
-  claim every domain in domains {
-    every association in domain.associations {
-      layers_of(domains, routes_of(domains)).has(as_layer(domain, association, routes_of(domains)))
-    }
-  }
-}
-
-spec fn are_ascending(layers: [Layer]) -> Bool {
-  every at, layer in layers {
-    every earlier in 0..at {
-      is_before(
-        layers[earlier].place.file,
-        layers[earlier].place.line,
-        layer.place.file,
-        layer.place.line,
-      )
-    }
-  }
-}
-
-proof fn layers_ascend(domains: [Domain]) {
-  require are_in_order(domains)
-  claim are_ascending(layers_of(domains, routes_of(domains)))
-
-  if domains.size > 0 {
-    layers_ascend(domains[..domains.size - 1])
-    layers_are_associations(domains[..domains.size - 1])
-  }
+  claim is_faulty_line(endpoint.line, domain, domains)
+    == is_faulty_endpoint(endpoint, association, domains)
 }
 
 proof fn error_is_at_fault(problem: Problem, line: Int, domain: Domain, domains: [Domain]) {
@@ -63,11 +25,12 @@ proof fn error_is_at_fault(problem: Problem, line: Int, domain: Domain, domains:
   require rules.is_error(problem, domains), problem.is_at(domain.place.file, line)
   claim is_faulty_line(line, domain, domains)
 
-  layers_are_associations(domains)
-  layers_ascend(domains)
-
-  prove if levels.is_nesting_error(problem, layers_of(domains, routes_of(domains))) {
-    domain.associations.any(each => each.line == line and is_nested_wrongly(each, domain, domains))
+  if is_layer_error(problem, layers_in(domains)) {
+    layer_error_is_at_fault(problem, line, domain, domains)
+  } else if placing.is_error(problem, domains, routes_of(domains)) {
+    placing_error_is_at_fault(problem, line, domain, domains)
+  } else {
+    prove not services.is_error(problem, domains)
   }
 }
 
@@ -96,18 +59,23 @@ proof fn fault_has_error(line: Int, domain: Domain, domains: [Domain]) {
     }
   } by {
     if has_taken_name(association, domain) { taken_name_has_error(association, domain, domains) }
-    if has_taken_level(association, domain, domains) {
-      taken_level_has_error(association, domain, domains)
+    if lacks_path_or_points(association, domains) { lack_has_error(association, domain, domains) }
+    if has_wrong_level_or_hops(association, domain, domains) {
+      wrong_level_or_hops_has_error(association, domain, domains)
     }
+  }
 
-    if is_nested_wrongly(association, domain, domains) {
-      wrong_nesting_has_error(association, domain, domains)
-    }
+  prove every path in domain.paths {
+    if is_faulty_path(path, domain, domains) { has_error(path.line, domain, domains) }
+  } by {
+    faulty_path_has_error(path, domain, domains)
   }
 
   prove every association in domain.associations {
     every endpoint in association.endpoints {
-      if is_faulty_endpoint(endpoint, association) { has_error(endpoint.line, domain, domains) }
+      if is_faulty_endpoint(endpoint, association, domains) {
+        has_error(endpoint.line, domain, domains)
+      }
     }
   } by {
     faulty_endpoint_has_error(endpoint, association, domain, domains)
@@ -133,46 +101,6 @@ proof fn taken_name_has_error(association: Association, domain: Domain, domains:
   is_example(:repeated_association(association.name, first.line), association.line, domain, domains)
 }
 
-proof fn taken_level_has_error(association: Association, domain: Domain, domains: [Domain]) {
-  require are_in_order(domains), domains.has(domain), domain.associations.has(association)
-  require has_taken_level(association, domain, domains)
-  claim has_error(association.line, domain, domains)
-
-  layers_are_associations(domains)
-  layers_ascend(domains)
-  layer = as_layer(domain, association, routes_of(domains))
-  at = layers_of(domains, routes_of(domains)).find(layer) else return
-  first = layers_of(domains, routes_of(domains))[..at]
-      .first_where(earlier => levels.are_tied(earlier, layer))
-    else return
-  is_example(
-    :shared_level(layer.service, layer.level, first.place),
-    association.line,
-    domain,
-    domains,
-  )
-}
-
-proof fn wrong_nesting_has_error(association: Association, domain: Domain, domains: [Domain]) {
-  require domains.has(domain), domain.associations.has(association)
-  require is_nested_wrongly(association, domain, domains)
-  claim has_error(association.line, domain, domains)
-
-  layers_are_associations(domains)
-  outer_name = association.inside else return
-  if levels.lowest_of(layers_of(domains, routes_of(domains)), outer_name, association.service)
-      is some(outer) {
-    is_example(
-      :level_not_below(domain.level, outer.level, outer.place),
-      association.line,
-      domain,
-      domains,
-    )
-  } else {
-    is_example(:no_outer(outer_name, association.service), association.line, domain, domains)
-  }
-}
-
 proof fn faulty_endpoint_has_error(
   endpoint: Endpoint,
   association: Association,
@@ -180,8 +108,13 @@ proof fn faulty_endpoint_has_error(
   domains: [Domain],
 ) {
   require are_in_order(domains), domains.has(domain), domain.associations.has(association)
-  require association.endpoints.has(endpoint), is_faulty_endpoint(endpoint, association)
+  require association.endpoints.has(endpoint), is_faulty_endpoint(endpoint, association, domains)
   claim has_error(endpoint.line, domain, domains)
+
+  if is_off_path(endpoint, association, domains) {
+    off_path_has_error(endpoint, association, domain, domains)
+    return
+  }
 
   at = association.endpoints.find(endpoint) else return
   if association.endpoints[..at].first_where(above => above.id == endpoint.id) is some(first) {
@@ -195,6 +128,57 @@ proof fn joined_ids_are_good(above: [Line], below: [Line]) {
   require have_good_ids(above), have_good_ids(below)
   require below.is_empty() or below[0].meaning is :association(_, _, _)
   claim have_good_ids(above + below)
+}
+
+proof fn paths_spoil_no_ids(lines: [Line]) {
+  require have_good_ids(grammar.without_paths(lines))
+  claim have_good_ids(lines)
+
+  last = lines.last() else return
+  above = lines[..lines.size - 1]
+  prove grammar.without_paths(lines)
+    == grammar.without_paths(above) + if last.meaning is :path(_, _) { [] } else { [last] }
+  good_ids_by_last_line(lines)
+  if last.meaning is not :path(_, _) { good_ids_by_last_line(grammar.without_paths(lines)) }
+  paths_spoil_no_ids(above)
+  if last.meaning is :endpoint(id, _) { paths_hide_no_id(id, above) }
+}
+
+// An endpoint has this ID, with no `association` line after it.
+spec fn is_in_use(id: Int, lines: [Line]) -> Bool {
+  claim result == any at, line in lines {
+    line.meaning is :endpoint(other, _)
+      and other == id
+      and every later in at..lines.size { lines[later].meaning is not :association(_, _, _) }
+  }
+
+  last = lines.last() else return false
+  if last.meaning is :association(_, _, _) { return false }
+  (last.meaning is :endpoint(used, _) and used == id) or is_in_use(id, lines[..lines.size - 1])
+}
+
+proof fn good_ids_by_last_line(lines: [Line]) {
+  spec above = lines[..lines.size - 1]
+
+  require lines.size > 0
+
+  claim have_good_ids(lines)
+    == (have_good_ids(above)
+      and if lines[lines.size - 1].meaning is :endpoint(id, _) {
+        1 <= id <= 8191 and not is_in_use(id, above)
+      } else {
+        true
+      })
+}
+
+proof fn paths_hide_no_id(id: Int, lines: [Line]) {
+  claim is_in_use(id, lines) == is_in_use(id, grammar.without_paths(lines))
+
+  last = lines.last() else return
+  above = lines[..lines.size - 1]
+  prove grammar.without_paths(lines)
+    == grammar.without_paths(above) + if last.meaning is :path(_, _) { [] } else { [last] }
+  paths_hide_no_id(id, above)
 }
 
 proof fn valid_ids_are_written_well(associations: [Association]) {
