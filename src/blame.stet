@@ -17,6 +17,7 @@ import ./problems { Cause, Problem }
 import ./report
 import ./rules
 import ./services { layers_in }
+import ./spans { Relation }
 
 spec fn is_faulty_domain(domain: Domain, domains: [Domain]) -> Bool {
   any other in domains {
@@ -218,6 +219,79 @@ pub proof fn exactly_the_faulty_endpoints_are_blamed(
 
   exactly_the_faulty_lines_are_blamed(files, domain, endpoint.line)
   endpoint_has_own_line(endpoint, association, domain, found.domains)
+}
+
+// The checks' claims say which error an association gets, and whom it names, in terms of `relates`,
+// which shares code with the checks. This says what each relation means.
+pub proof fn relations_are_as_written(
+  one: Association,
+  domain: Domain,
+  other: Association,
+  other_domain: Domain,
+  domains: [Domain],
+  relation: Relation,
+) {
+  spec own = as_layer(domain, one, routes_of(domains))
+  spec theirs = as_layer(other_domain, other, routes_of(domains))
+
+  claim relates(theirs, relation, own)
+    == (one.service == other.service
+      and path_of(one.service, domains) is some(path)
+      and is_placed(one, path)
+      and is_placed(other, path)
+      and match relation {
+        :covers => covers(other, one, path)
+        :crosses => share_a_hop(one, other, path)
+          and not covers(one, other, path)
+          and not covers(other, one, path)
+        :ties => share_a_hop(one, other, path) and other_domain.level == domain.level
+        :encloses_from_below => covers(other, one, path)
+          and not covers(one, other, path)
+          and other_domain.level < domain.level
+      })
+
+  hops.placement_is_as_written(one, domains)
+  hops.placement_is_as_written(other, domains)
+  if one.service == other.service { hops.spans_compare_as_hops(one, other, domains) }
+}
+
+// The harm of wrong nesting. In a clean folder, two associations that share a hop have different
+// levels, and the higher covers the lower. So two have the same level only if a file that parses
+// has a path which shows that they share no hop.
+pub proof fn clean_associations_are_nested(
+  files: [File],
+  one_domain: Domain,
+  one: Association,
+  other_domain: Domain,
+  other: Association,
+) {
+  spec found = report.validate(files)
+
+  require found.is_clean()
+  require found.domains.has(one_domain), one_domain.associations.has(one)
+  require found.domains.has(other_domain), other_domain.associations.has(other)
+  require one_domain.place.file != other_domain.place.file or one.line != other.line
+  require one.service == other.service
+
+  claim if path_of(one.service, found.domains) is some(path) {
+    is_placed(one, path)
+      and is_placed(other, path)
+      and if share_a_hop(one, other, path) {
+        (one_domain.level > other_domain.level and covers(one, other, path))
+          or (other_domain.level > one_domain.level and covers(other, one, path))
+      }
+  } else {
+    one_domain.level != other_domain.level
+  }
+
+  claim if path_of(one.service, found.domains) is some(path) {
+    path.service == one.service and any domain in found.domains {
+      domain.paths.has(path) and files.any(file => report.is_written_in(domain, file))
+    }
+  }
+
+  kept_pairs_are_nested(one, one_domain, other, other_domain, found.domains)
+  hops.first_path_is_written(one.service, found.domains)
 }
 
 // Each `endpoint` line has an ID from 1 to 8191, and an `association` line comes between any two

@@ -261,6 +261,34 @@ test "what a broken file said earlier doesn't help another to pass" with scenari
   })
 }
 
+test "a tie is clean only while the file with its path parses" with scenarios {
+  path = "domain paths level 7\npath s a b c\n"
+  with_folder(() => {
+    write_file(
+      "net/a.domain",
+      "domain a level 1\nassociation m service s\nendpoint 1 at a\nendpoint 2 at b",
+    )
+    write_file(
+      "net/b.domain",
+      "domain b level 1\nassociation m service s\nendpoint 1 at b\nendpoint 2 at c",
+    )
+    write_file("net/paths.domain", path)
+    process = start_watching()
+    summary = "clean: 5 domains, 5 associations, 3 services, 9 endpoints\n"
+    expect process.stdout() == summary
+    expect printed_after(process, () => write_file("net/paths.domain", "{path}path")) == """
+      a.domain:2: no file that parses has a path for service s
+      b.domain:2: no file that parses has a path for service s
+      b.domain:2: service s is already monitored at level 1, by a.domain:2
+      paths.domain:3: expected `path SERVICE POINT POINT...`
+      not clean: 4 errors
+
+      """
+
+    expect printed_after(process, () => write_file("net/paths.domain", path)) == summary
+  })
+}
+
 test "a file that's misnamed helps no other to pass, until its name is mended" with scenarios {
   name = each("provider.domain.txt", "provider.DOMAIN")
   with_folder(() => {

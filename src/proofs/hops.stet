@@ -144,3 +144,9 @@ proof fn ranges_compare(one: Association, a: Span, other: Association, b: Span, 
   prove has_hop(other, b.start + 1, path) and has_hop(other, b.end, path)
   prove a.covers(b) == (has_hop(one, b.start + 1, path) and has_hop(one, b.end, path))
 }
+
+pub proof fn first_path_is_written(service: Text, domains: [Domain]) {
+  claim if path_of(service, domains) is some(path) {
+    path.service == service and domains.any(domain => domain.paths.has(path))
+  }
+}
