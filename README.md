@@ -43,11 +43,51 @@ that domain's association on the same service. A name is one word of printable A
 matters. Indentation doesn't. A word that begins with `#` starts a comment, which may hold more of
 them. A `#` inside any word before the comment, as in `service s#old`, is a parse error.
 
+## Paths
+`path SERVICE POINT POINT...` lists in order the two or more switches or ports that a service runs
+through, each once. Points are names. The line may come anywhere below `domain`, doesn't end an
+association, and serves the whole folder. An endpoint then says where it is with `at POINT`, and the
+nesting is worked out from that. Here two operators are side by side at one level, in a clean folder:
+
+    # provider.domain
+    domain provider level 4
+    path vlan-100 ce1 a1 a2 b1 b2 ce2
+    association gold service vlan-100
+      endpoint 1 at a1
+      endpoint 2 at b2
+
+    # east.domain
+    domain east level 2
+    association gold service vlan-100
+      endpoint 1 at a1
+      endpoint 2 at a2
+
+    # west.domain
+    domain west level 2
+    association gold service vlan-100
+      endpoint 1 at b1
+      endpoint 2 at b2
+
+A *hop* joins two neighboring points. An association is *placed* if its endpoints are all on the
+path, at two or more different points. It then has all the hops between its two farthest endpoints,
+and *covers* another if it has all of that one's hops.
+
+A path is a single line of points, so a service that branches can't have one. Leave out `path` and
+`at` for it, and use `inside`.
+
 ## The rules
 - Endpoint IDs are from 1 to 8191, and none appears twice in an association.
-- No two associations on a service have the same level.
+- On a service with no path, no two associations have the same level, and no endpoint has `at`.
 - An association that's `inside` another has the lower level, and the other has to exist.
 - No two domains share a name, and nor do two associations of a domain.
+- A service has one path at most. A path that nothing monitors is no error.
+
+On a service with a path:
+- Every association has to be placed. The rules below compare only those that are.
+- If two associations share a hop, even within one domain, their levels differ and the higher covers
+  the lower. Two that share no hop may have any levels, even if they meet at a point.
+- An association that's `inside` a domain is covered by one of that domain's associations. That's
+  checked once all of them on the service are placed.
 
 A file that doesn't parse gets only its parse errors, and the rules treat it as absent. They do the
 same with a file that's refused for its name or its size.
@@ -59,15 +99,19 @@ moves between subfolders during every read for 2 seconds, can be missed, and the
 ## What's proved, and what's tested
 **Proved,** for any contents of the files:
 - **Parsing.** A file is rejected exactly when it breaks the format, which src/grammar.stet states
-  in full. Otherwise its domain has just what its lines say, so no association or endpoint is
-  dropped, added, changed, or put under the wrong parent or line.
+  in full. Otherwise its domain has just what its lines say, so no path, association or endpoint
+  is dropped, added, changed, or put under the wrong parent or line.
 - **Clean means clean.** A report is clean exactly when every file that was found could be read and
-  parsed, and the four rules hold. Only the files that parse take part in those rules. No file in a
+  parsed, and the rules above hold. Only the files that parse take part in those rules. No file in a
   clean folder has a `#` inside a word outside a comment.
-- **Blame.** In a file that parses, a line has an error exactly when its domain, association or
-  endpoint is at fault (src/blame.stet). Each rule that it breaks is reported, with the right ID,
-  name or level, and the right place of whatever it clashes with. That the message shows those
-  correctly is only tested.
+- **Nesting.** In a clean folder, whenever two associations on a service share a hop, their levels
+  differ and the higher covers the lower. Two have the same level only where the path, in a file
+  that parses, shows that they share no hop. src/hops.stet says what hops and covering are.
+- **Blame.** In a file that parses, a line has an error exactly when its domain, path,
+  association or endpoint is at fault (src/blame.stet). Each rule that it breaks is reported, with
+  the right ID, name or level, and the right place of whatever it clashes with, except that a `must
+  be below` error for `inside` stands in for one on hops. That the message shows those correctly is
+  only tested.
 - **Broken files.** A file that doesn't parse gets all of its parse errors and no other error. One
   that was refused or couldn't be read gets only the reason.
 - **Refused files.** A file that's found with a nearly right name isn't read and keeps the folder
@@ -91,12 +135,13 @@ proofs says that a pass finishes, or that the files fit in memory.
   bytes are read whole.
 - The watching: that a change leads to a new read, so that the last report follows the folder, and
   that a change during a read is seen.
-- The wording of the errors, the numbers in the closing line, and that no error is printed twice.
-- That time and memory follow the size of the files, however long a name is, and that a file over
-  the limit costs no more for being larger.
+- The wording of the errors, the numbers in the closing line, the order of errors on one line, and
+  that no error is printed twice.
+- That time and memory roughly follow the size of the files, however long a name is or however many
+  associations a service has, and that a file over the limit costs no more for being larger.
 
 The tests compare the reports with a plain model while generated edits race the watcher. Scripts try
-the built program with real watches, and on a folder of 950,000 endpoints, which takes about a
-second.
+the built program with real watches, and on a folder of 950,000 endpoints, which takes about half
+a second. 4,000 services, each with 20 points and ten associations, have to take under a second.
 
 **Enforced as it runs:** the program can read only the folder that it's given, and can write no file.
