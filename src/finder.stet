@@ -69,7 +69,5 @@ pub fn Finder.first(self, relation: Relation, one: Layer, limit: Size) -> read L
 
   tree = try @by_service.get(one.service)
   first = tree.first(relation, own, limit)
-  prove every at in 0..first { not relates(@layers[at], relation, one) }
-  prove first == limit or relates(@layers[first], relation, one)
   if first < limit { @layers[first] } else { none }
 }

@@ -4,7 +4,6 @@ part proofs/hops
 
 import ./domains { Association, Domain, Endpoint, ServicePath }
 import ./placing { Route, placement_of, position_of, route_for, routes_of }
-import ./spans { Span }
 
 // A service's first path counts.
 pub spec fn path_of(service: Text, domains: [Domain]) -> ServicePath? {

@@ -257,8 +257,5 @@ pub proof fn clean_levels_never_clash(
     prove any domain in domains {
       domain.paths.any(path => placing.as_route(domain, path) == route)
     }
-  } else {
-    prove placement_of(one, routes) is :no_path by { unfold placement_of(one, routes) 1 }
-    prove placement_of(other, routes) is :no_path by { unfold placement_of(other, routes) 1 }
   }
 }

@@ -47,11 +47,7 @@ fn Chart.of(take route: Route) -> Chart {
   claim result.route == route
 
   var positions = Map<Text, Size>()
-  for at, point in route.points {
-    invariant every name: Text { positions.get(name) == route.points[..at].find(name) }
-
-    _ = positions.get_or_insert(point, at)
-  }
+  for at, point in route.points { _ = positions.get_or_insert(point, at) }
 
   Chart { route, positions }
 }

@@ -29,9 +29,7 @@ pub spec fn is_error(problem: Problem, domains: [Domain]) -> Bool {
 // Errors on one line are printed in the order that they have here.
 pub fn check(domains: [Domain]) -> List<Problem> {
   claim result.is_empty() == are_kept(domains)
-  claim every problem: Problem { result.has(problem) == is_error(problem, domains) } by {
-    unfold is_error(problem, domains) 1
-  }
+  claim every problem: Problem { result.has(problem) == is_error(problem, domains) }
 
   claim every problem in result {
     any domain in domains { problem.file == domain.place.file }

@@ -136,10 +136,6 @@ proof fn paths_spoil_no_ids(lines: [Line]) {
 
   last = lines.last() else return
   above = lines[..lines.size - 1]
-  prove grammar.without_paths(lines)
-    == grammar.without_paths(above) + if last.meaning is :path(_, _) { [] } else { [last] }
-  good_ids_by_last_line(lines)
-  if last.meaning is not :path(_, _) { good_ids_by_last_line(grammar.without_paths(lines)) }
   paths_spoil_no_ids(above)
   if last.meaning is :endpoint(id, _) { paths_hide_no_id(id, above) }
 }
@@ -155,20 +151,6 @@ spec fn is_in_use(id: Int, lines: [Line]) -> Bool {
   last = lines.last() else return false
   if last.meaning is :association(_, _, _) { return false }
   (last.meaning is :endpoint(used, _) and used == id) or is_in_use(id, lines[..lines.size - 1])
-}
-
-proof fn good_ids_by_last_line(lines: [Line]) {
-  spec above = lines[..lines.size - 1]
-
-  require lines.size > 0
-
-  claim have_good_ids(lines)
-    == (have_good_ids(above)
-      and if lines[lines.size - 1].meaning is :endpoint(id, _) {
-        1 <= id <= 8191 and not is_in_use(id, above)
-      } else {
-        true
-      })
 }
 
 proof fn paths_hide_no_id(id: Int, lines: [Line]) {

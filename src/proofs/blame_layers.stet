@@ -112,8 +112,6 @@ proof fn clash_agrees(
   relations_are_as_written(one, domain, other, other_domain, domains, :ties)
   relations_are_as_written(one, domain, other, other_domain, domains, :encloses_from_below)
   if one.service == other.service { hops.spans_compare_as_hops(one, other, domains) }
-  hops.placement_is_as_written(one, domains)
-  hops.placement_is_as_written(other, domains)
 }
 
 proof fn clashes_agree(association: Association, domain: Domain, domains: [Domain]) {
@@ -166,25 +164,6 @@ proof fn error_has_faulty_layer(problem: Problem, layers: [Layer]) {
   claim any layer in layers {
     problem.is_at(layer.place.file, layer.place.line) and is_faulty_layer(layer, layers)
   }
-
-  prove every at, layer in layers {
-    if nesting.is_cause(problem.cause, at, layers) {
-      layers.any(other => layers_clash(layer, other))
-    }
-  }
-
-  prove if levels.is_tie_error(problem, layers) {
-    any layer in layers {
-      problem.is_at(layer.place.file, layer.place.line) and has_tied_layer(layer, layers)
-    }
-  }
-}
-
-proof fn is_layer_example(cause: Cause, layer: Layer, layers: [Layer]) {
-  require is_layer_error(layer.problem(cause), layers)
-  claim any problem: Problem {
-    is_layer_error(problem, layers) and problem.is_at(layer.place.file, layer.place.line)
-  }
 }
 
 proof fn faulty_layer_has_error(layer: Layer, layers: [Layer]) {
@@ -194,24 +173,17 @@ proof fn faulty_layer_has_error(layer: Layer, layers: [Layer]) {
   }
 
   at = layers.find(layer) else return
-  prove every position, other in layers {
-    if comes_before(other.place, layer.place) { position < at }
-  }
 
   if levels.inside_cause(layer, layers) is some(cause) {
     prove levels.is_nesting_error(layer.problem(cause), layers)
-    is_layer_example(cause, layer, layers)
   } else if layers[..at].first_where(earlier => levels.are_tied(earlier, layer)) is some(first) {
     tie: Cause = :shared_level(layer.service, layer.level, first.place)
     prove levels.is_tie_error(layer.problem(tie), layers)
-    is_layer_example(tie, layer, layers)
   } else if layers.find_where(other => layers_clash(layer, other)) is some(clashing) {
     nesting.fault_has_error(at, clashing, layers)
   } else {
-    prove not has_tied_layer(layer, layers)
     name = layer.inside else return
     prove enclosure.is_error(layer.problem(:not_within(name)), layers)
-    is_layer_example(:not_within(name), layer, layers)
   }
 }
 
@@ -248,9 +220,6 @@ proof fn wrong_level_or_hops_has_error(
   layers_ascend(domains, routes_of(domains))
   faults_agree(association, domain, domains)
   faulty_layer_has_error(layer_for(association, domain, domains), layers_in(domains))
-  prove every problem: Problem {
-    if is_layer_error(problem, layers_in(domains)) { rules.is_error(problem, domains) }
-  }
 }
 
 proof fn kept_pairs_are_nested(
@@ -279,7 +248,6 @@ proof fn kept_pairs_are_nested(
   layers_are_associations(domains, routes_of(domains))
   first = layers_in(domains).find(layer_for(one, one_domain, domains)) else return
   second = layers_in(domains).find(layer_for(other, other_domain, domains)) else return
-  prove first != second
   prove nesting.are_all_nested(layers_in(domains)) and levels.increase_strictly(layers_in(domains))
   prove placing.is_sound(one, routes_of(domains)) and placing.is_sound(other, routes_of(domains))
   prove nesting.are_nested(layers_in(domains)[first], layers_in(domains)[second])

@@ -57,8 +57,6 @@ proof fn association_error_is_at_fault(
     }
 
   hops.route_is_first_path(association.service, domains)
-  hops.placement_is_as_written(association, domains)
-  endpoints_agree(association, domains)
 }
 
 proof fn placing_error_is_at_fault(problem: Problem, line: Int, domain: Domain, domains: [Domain]) {
@@ -95,10 +93,6 @@ proof fn is_placing_example(
   require placing.is_association_error(problem, domain.place.file, association, routes_of(domains))
 
   claim has_error(line, domain, domains)
-
-  prove placing.is_error(problem, domains, routes_of(domains))
-  prove services.is_error(problem, domains)
-  is_example(cause, line, domain, domains)
 }
 
 proof fn faulty_path_has_error(path: ServicePath, domain: Domain, domains: [Domain]) {
@@ -107,7 +101,6 @@ proof fn faulty_path_has_error(path: ServicePath, domain: Domain, domains: [Doma
   claim has_error(path.line, domain, domains)
 
   routes = routes_of(domains)
-  routes_are_paths(domains)
   routes_ascend(domains)
   at = routes.find(as_route(domain, path)) else return
   prove any other in routes {
@@ -122,9 +115,6 @@ proof fn faulty_path_has_error(path: ServicePath, domain: Domain, domains: [Doma
   }
 
   prove placing.is_path_error(problem, routes)
-  prove placing.is_error(problem, domains, routes)
-  prove services.is_error(problem, domains)
-  is_example(problem.cause, path.line, domain, domains)
 }
 
 proof fn lack_has_error(association: Association, domain: Domain, domains: [Domain]) {
@@ -133,7 +123,6 @@ proof fn lack_has_error(association: Association, domain: Domain, domains: [Doma
   claim has_error(association.line, domain, domains)
 
   hops.route_is_first_path(association.service, domains)
-  hops.placement_is_as_written(association, domains)
   cause: Cause = if path_of(association.service, domains) is none {
     :no_path(association.service)
   } else {
@@ -154,7 +143,6 @@ proof fn off_path_has_error(
   claim has_error(endpoint.line, domain, domains)
 
   endpoints_agree(association, domains)
-  hops.placement_is_as_written(association, domains)
   route = placing.route_for(association.service, routes_of(domains)) else return
   is_placing_example(:off_path(route.place), endpoint.line, association, domain, domains)
 }

@@ -8,11 +8,6 @@ pub proof fn route_is_first_path(service: Text, domains: [Domain]) {
   }
 
   routes_match_paths(domains)
-  prove path_of(service, domains)
-    == domains.flat_map(domain => domain.paths).first_where(path => path.service == service)
-  paths = domains.flat_map(domain => domain.paths)
-  prove routes_of(domains).find_where(route => route.service == service)
-    == paths.find_where(path => path.service == service)
 }
 
 proof fn routes_match_paths(domains: [Domain]) {
@@ -41,38 +36,6 @@ pub proof fn placement_is_as_written(association: Association, domains: [Domain]
   placement_on_route(association, routes_of(domains), route, path)
 }
 
-proof fn span_is_farthest_endpoints(association: Association, routes: [Route], route: Route) {
-  spec placement = placement_of(association, routes)
-
-  require route_for(association.service, routes) == route
-
-  claim placement is not :no_path
-  claim (placement is :off_path)
-    == association.endpoints.any(each => position_of(each, route) is none)
-  claim if placement is :placed(span) {
-    every each in association.endpoints {
-      position_of(each, route) is some(at) and span.start <= at <= span.end
-    }
-      and any each in association.endpoints { position_of(each, route) == span.start }
-      and any each in association.endpoints { position_of(each, route) == span.end }
-  }
-
-  claim if placement is :too_few_points {
-    every one in association.endpoints {
-      every other in association.endpoints { position_of(one, route) == position_of(other, route) }
-    }
-  }
-
-  positions = association.endpoints.filter_map(each => position_of(each, route))
-  prove every each in association.endpoints {
-    if position_of(each, route) is some(at) { positions.has(at) }
-  }
-
-  prove every at in positions {
-    any each in association.endpoints { position_of(each, route) == at }
-  }
-}
-
 proof fn placement_on_route(
   association: Association,
   routes: [Route],
@@ -93,7 +56,6 @@ proof fn placement_on_route(
     }
   }
 
-  span_is_farthest_endpoints(association, routes, route)
   prove every each in association.endpoints {
     is_on(each, path.points) == (position_of(each, route) is not none)
       and if position_of(each, route) is some(at) { each.point == path.points[at] }
@@ -102,10 +64,6 @@ proof fn placement_on_route(
   :placed(span) = placement else return
   prove every hop in 1..path.points.size {
     has_hop(association, hop, path) == (span.start < hop <= span.end)
-  } by {
-    prove every each in association.endpoints {
-      is_on(each, path.points[..hop]) == (position_of(each, route) is some(at) and at < hop)
-    }
   }
 }
 
@@ -120,29 +78,11 @@ pub proof fn spans_compare_as_hops(one: Association, other: Association, domains
   }
 
   routes = routes_of(domains)
-  :placed(a) = placement_of(one, routes) else return
-  :placed(b) = placement_of(other, routes) else return
-  placement_is_as_written(one, domains)
   route_is_first_path(one.service, domains)
   path = path_of(one.service, domains) else return
   route = route_for(one.service, routes) else return
   placement_on_route(one, routes, route, path)
   placement_on_route(other, routes, route, path)
-  ranges_compare(one, a, other, b, path)
-  ranges_compare(other, b, one, a, path)
-}
-
-proof fn ranges_compare(one: Association, a: Span, other: Association, b: Span, path: ServicePath) {
-  require a.end < path.points.size, b.end < path.points.size
-  require every hop in 1..path.points.size { has_hop(one, hop, path) == (a.start < hop <= a.end) }
-  require every hop in 1..path.points.size { has_hop(other, hop, path) == (b.start < hop <= b.end) }
-  claim share_a_hop(one, other, path) == a.shares_hop(b)
-  claim covers(one, other, path) == a.covers(b)
-
-  common = min(a.end, b.end)
-  prove a.shares_hop(b) == (has_hop(one, common, path) and has_hop(other, common, path))
-  prove has_hop(other, b.start + 1, path) and has_hop(other, b.end, path)
-  prove a.covers(b) == (has_hop(one, b.start + 1, path) and has_hop(one, b.end, path))
 }
 
 pub proof fn first_path_is_written(service: Text, domains: [Domain]) {

@@ -4,10 +4,6 @@ part of nesting
 proof fn nested_means_no_error(problem: Problem, layers: [Layer]) {
   require are_all_nested(layers)
   claim not is_hop_error(problem, layers)
-
-  prove every at in 0..layers.size { not is_cause(problem.cause, at, layers) } by {
-    prove every other in layers { not relates(other, :encloses_from_below, layers[at]) }
-  }
 }
 
 proof fn is_example(cause: Cause, at: Int, layers: [Layer]) {
@@ -51,6 +47,7 @@ proof fn no_error_means_nested(layers: [Layer]) {
     every earlier in 0..later { are_nested(layers[earlier], layers[later]) }
   } by {
     if relates(layers[later], :encloses_from_below, layers[earlier]) {
+      // This is the one fault that's blamed on the earlier of the two.
       fault_has_error(earlier, later, layers)
     } else if not are_nested(layers[earlier], layers[later]) {
       fault_has_error(later, earlier, layers)
