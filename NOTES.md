@@ -31,8 +31,8 @@ None.
 - A read that overlaps a change is done again, with `--once` too. If a domain file or a subfolder is
   still changing during the read after 2 seconds, the report is one error on `.` that says so. The
   same goes for a file with a nearly right name that keeps coming, going or moving, but not for one
-  that's only written to. A domain file over 16 MiB counts as any other does, so a long copy into the
-  folder gets that error until it ends.
+  that's only written to. A domain file over 16 MiB counts as any other does, so a long copy into
+  the folder gets that error until it ends.
 - A change to any file starts a pass, even if the report stays the same, except in `.git`. A write
   to a file that isn't a domain file counts only when it's closed, so the log may be in the folder.
 - A quiet folder is read again every 5 seconds, and reported only if it differs. That finds changes

@@ -47,7 +47,8 @@ them. A `#` inside any word before the comment, as in `service s#old`, is a pars
 `path SERVICE POINT POINT...` lists in order the two or more switches or ports that a service runs
 through, each once. Points are names. The line may come anywhere below `domain`, doesn't end an
 association, and serves the whole folder. An endpoint then says where it is with `at POINT`, and the
-nesting is worked out from that. Here two operators are side by side at one level, in a clean folder:
+nesting is worked out from that. Here two operators are side by side at one level, in a clean
+folder:
 
     # provider.domain
     domain provider level 4
@@ -94,7 +95,8 @@ same with a file that's refused for its name or its size.
 
 ## Limits
 Linux doesn't say that what moved is a link. So a symbolic link with a name such as `more`, which
-moves between subfolders during every read for 2 seconds, can be missed, and the folder called clean.
+moves between subfolders during every read for 2 seconds, can be missed, and the folder called
+clean.
 
 ## What's proved, and what's tested
 **Proved,** for any contents of the files:
@@ -144,4 +146,5 @@ The tests compare the reports with a plain model while generated edits race the 
 the built program with real watches, and on a folder of 950,000 endpoints, which takes about half
 a second. 4,000 services, each with 20 points and ten associations, have to take under a second.
 
-**Enforced as it runs:** the program can read only the folder that it's given, and can write no file.
+**Enforced as it runs:** the program can read only the folder that it's given, and can write no
+file.

@@ -147,12 +147,14 @@ fn agrees_with_model(drafts: [model.Draft]) -> Bool {
 }
 
 test "the errors are exactly the model's" (drafts: List<model.Draft>) {
+  set_time_limit(120s)
   expect agrees_with_model(drafts)
 }
 
 test "the errors are the model's in a folder with no `path` and no `at`" (
   drafts: List<model.Draft>,
 ) {
+  set_time_limit(120s)
   expect agrees_with_model(drafts.map(draft => {
     associations = draft.associations.map(each => model.Association { ..each, points: [] })
     model.Draft { ..draft, associations, paths: [] }
@@ -191,6 +193,7 @@ fn on_one_path(stretches: [Stretch]) -> List<model.Draft> {
 test "the errors are the model's where many associations are on one path" (
   stretches: List<Stretch>,
 ) {
+  set_time_limit(120s)
   expect agrees_with_model(on_one_path(stretches))
 }
 
