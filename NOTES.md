@@ -1,7 +1,13 @@
 # Notes
 
 ## Open questions about the spec
-None.
+- With `--only`, what if all the errors are in files that aren't picked? The ticket doesn't say.
+  Rules 1, 2 and 9 forbid calling that folder clean, so the report is `not clean: 0 errors`, and
+  `--once` exits with 1. Should an operator be able to push while only others' files have errors?
+- Should `--only` leave out an error that has no line, if its file isn't picked? The ticket leaves
+  out only "errors on the lines of other files", and rule 6 forbids silence about a file that
+  couldn't be read. So every error on a whole file, a subfolder or `.` is printed for everyone, even
+  that of another operator's misnamed file.
 
 ## Rules that must always hold
 1. A folder is never called clean if an association lists an endpoint ID twice, or has one outside
@@ -10,6 +16,7 @@ None.
    innermost association to the outermost. In a clean folder, whenever two associations on a service
    share a hop, their levels differ and the higher covers the lower.
 3. A folder with no mistake is called clean, and each mistake is printed with its file and line.
+   `--only` leaves out just those on the lines of files that it doesn't pick.
 4. A file that doesn't parse gets only its parse errors. Nothing that it says, or said earlier,
    helps another file to pass.
 5. Once the changes stop, the last report is exactly that of the folder as it now stands.
@@ -24,6 +31,9 @@ None.
     associations share no hop.
 12. A folder with no `path` and no `at` is judged by its levels and `inside` alone, and is no slower
     for the rules on paths.
+13. Every error in a picked file is printed, just as it is without `--only`.
+14. `--only` changes which errors are printed and their count in the closing line, and never the
+    verdict, the exit code or the log. Without it, every error is printed.
 
 ## Other rules that a user would notice
 - A batch of changes ends after 100 ms without one. Changes that never pause still get a report
@@ -68,3 +78,6 @@ None.
   service may have the same points in another order.
 - An empty folder is clean, and so is a domain with no associations or an association with no
   endpoints on a service with no path. An empty domain file is a parse error.
+- A PATH for `--only` is compared with a file's real name, and not with how that's printed. One that
+  begins with a dash has to be joined to the option, as in `--only=-east`.
+- While watching with `--only`, a change to a file that isn't picked still gets a report.
