@@ -1,4 +1,4 @@
-// mawatch [--once] FOLDER
+// mawatch [--once] [--only PATH]... FOLDER
 //
 // Validates the maintenance domain files in a folder, and again whenever they change.
 must only panic explicitly
@@ -8,24 +8,26 @@ import io
 import logging
 import ./folder { File }
 import ./report
+import ./selection { Pick, Selection }
 import ./watcher
 
 // Validates a folder of maintenance domain files, and again whenever one changes.
 data Options {
   folder: cli.File,
-  once: Bool,  // validate once, and exit with 1 if there are errors
+  once: Bool,        // validate once, and exit with 1 if there are errors
+  only: List<Pick>,  // leave out the errors on lines outside this file or subfolder of FOLDER
 }
 
-Options is cli.Cli { folder as "FOLDER" }
+Options is cli.Cli { folder as "FOLDER", only as "--only PATH" }
 
 // Prints the report on these files and logs the pass. Returns whether they're clean.
-fn run_pass(files: [File]) -> Bool {
+fn run_pass(files: [File], picked: Selection) -> Bool {
   claim if succeeds {
-    io.printed() == report.validate(files).text().bytes
+    io.printed() == report.validate(files).text(picked).bytes
       and result == report.validate(files).is_clean()
   }
 
-  // The pass is logged once, with its own counts.
+  // The pass is logged once, with the counts of the whole folder.
   claim if succeeds { logging.log.calls.size == 1 }
   claim before logging.log(numbers: counts) {
     counts.size == 2
@@ -34,7 +36,7 @@ fn run_pass(files: [File]) -> Bool {
   }
 
   found = report.validate(files)
-  io.write_stdout(found.text())
+  io.write_stdout(found.text(picked))
   logging.log(if found.is_clean() { :info } else { :warn }, "validated", numbers: [
     ("files", files.size),
     ("errors", found.problems.size),
@@ -46,7 +48,7 @@ fn run_pass(files: [File]) -> Bool {
 fn run(options: Options) -> u8 {
   // Each report is on the latest read of the whole folder, so nothing older can get into it. If the
   // domains were seen to change during that read, the report says just that.
-  claim before run_pass(files) {
+  claim before run_pass(files, _) {
     last watcher.Changes.overlap_with(_, _, checked) returned overlap
       and if overlap is :domains {
         files == watcher.kept_changing
@@ -60,17 +62,18 @@ fn run(options: Options) -> u8 {
 
   // With --once, the exit code is 0 exactly when the report that was printed is clean.
   claim if succeeds and options.once {
-    last run_pass(files) returned _
+    last run_pass(files, _) returned _
       and result == if report.validate(files).is_clean() { 0 } else { 1 }
   }
 
   top = options.folder.path()
+  picked = Selection(options.only)
   _ = io.Folder.open_to_read(top)  // A mistyped name is refused at once.
   if options.once {
-    return if run_pass(watcher.read_once(top)) { 0 } else { 1 }
+    return if run_pass(watcher.read_once(top), picked) { 0 } else { 1 }
   }
 
-  watcher.run(top, files => { _ = run_pass(files) })
+  watcher.run(top, files => { _ = run_pass(files, picked) })
   0
 }
 

@@ -6,6 +6,7 @@ import ./grammar
 import ./parser
 import ./problems { Problem }
 import ./rules
+import ./selection { Selection }
 
 // `domains` come from the files that parsed. `problems` are in order of file and line.
 pub data Report { domains: List<Domain>, problems: List<Problem> }
@@ -139,29 +140,40 @@ fn load(file: File) -> Loaded {
 
 pub fn Report.is_clean(self) -> Bool { @problems.is_empty() }
 
-// A line for each error, and always a closing line, which shows where one report ends.
-pub fn Report.text(self) -> Text {
+// An error with no line says that something wasn't checked at all, which nobody may miss.
+fn is_shown(problem: Problem, picked: Selection) -> Bool {
+  problem.line is none or picked.picks(problem.file)
+}
+
+// A line for each error that's shown, and always a closing line, which shows where one report ends.
+// The verdict is on the whole folder, even if none of its errors is shown.
+pub fn Report.text(self, picked: Selection = Selection([])) -> Text {
+  spec shown = @problems.filter(problem => is_shown(problem, picked))
   claim result
-    == @problems.flat_map(problem => problem.text().bytes + ['\n'])
-      + (if @problems.is_empty() { @summary() } else { @error_count() }).bytes
+    == shown.flat_map(problem => problem.text().bytes + ['\n'])
+      + (if @problems.is_empty() { @summary() } else { error_count(shown.size) }).bytes
       + ['\n']
 
-  var text = ""
+  var text = "", count = 0
   for at, problem in @problems {
     // Without this, only the prover's longer search finds the proof.
-    invariant text == @problems[..at].flat_map(done => done.text().bytes + ['\n'])
+    invariant text == @problems[..at]
+      .filter(done => is_shown(done, picked))
+      .flat_map(done => done.text().bytes + ['\n'])
 
+    if not is_shown(problem, picked) { continue }
     text.add("{problem.text()}\n")
+    count += 1
   }
 
-  closing_line = if @is_clean() { @summary() } else { @error_count() }
+  closing_line = if @is_clean() { @summary() } else { error_count(count) }
   "{text}{closing_line}\n"
 }
 
-fn Report.error_count(self) -> Text {
+fn error_count(count: Int) -> Text {
   claim result.starts_with("not clean: ")
 
-  "not clean: {@problems.size.with_noun("error", "errors")}"
+  "not clean: {count.with_noun("error", "errors")}"
 }
 
 fn Report.summary(self) -> Text {
