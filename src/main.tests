@@ -498,6 +498,34 @@ test "after any batch, the errors are those of the folder as it stands" (batches
   })
 }
 
+table Only    | path: Str {
+  file        | "a.domain"
+  subfolder   | "sub"
+  with_slash  | "sub/"
+  nested_file | "sub/c.domain"
+  half_a_name | "b"
+}
+
+type Onlys = List<Only> where 1 <= it.size <= 3
+
+test "with --only, the errors are the model's after any edit" (
+  start: [model.Draft; 3],
+  change: Edit,
+  only: Onlys,
+) with scenarios {
+  paths = only.map(each => each.path)
+  scenarios.run(main, autostart: false, files: [("net/README", "")], () => {
+    var drafts = Map<Text, model.Draft>()
+    for at, draft in start { apply(:write(Slot.all[at], draft), edit drafts) }
+    process = start_command("--only {paths.join(" --only ")} net")
+    wait(1s)
+    expect model.ends_with_report_on(process.stdout(), drafts, paths)
+    apply(change, edit drafts)
+    wait(1s)
+    expect model.ends_with_report_on(process.stdout(), drafts, paths)
+  })
+}
+
 test "no change is missed, at whatever moment of a pass it comes" with scenarios {
   delay = Duration.from_ms(each(95..130))
   with_folder(() => {

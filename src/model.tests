@@ -271,12 +271,24 @@ fn endpoint_errors(
   errors
 }
 
-// Whether the last report in `output` has exactly the errors of `folder`.
-pub fn ends_with_report_on(output: Str, folder: Map<Text, Draft>) -> Bool {
+// Whether an error is printed with these paths for --only. No name in the model has a colon.
+fn is_printed(error: Str, only: [Str]) -> Bool {
+  (file, some(rest)) = error.cut(':') else panic("an error begins with its file")
+  if only.is_empty() or rest.starts_with(" ") { return true }
+  only.any(path => file.split('/').list().starts_with(path.trim_suffix("/").split('/').list()))
+}
+
+// Whether the last report in `output` has exactly the errors of `folder` that `only` leaves in.
+pub fn ends_with_report_on(output: Str, folder: Map<Text, Draft>, only: [Str] = []) -> Bool {
   [.., closing_line] = output.lines() else return false
   lines = output.lines()[..output.lines().size - 1]
   previous_end = lines.find_last_where(line => line.contains("clean: ")) else -1
   printed = lines[previous_end + 1..].map(line => copy line)
-  expected = expected_errors(folder)
-  printed == expected and closing_line.starts_with("clean: ") == expected.is_empty()
+  errors = expected_errors(folder)
+  expected = errors.filter(error => is_printed(error, only))
+  if errors.is_empty() {
+    return printed.is_empty() and closing_line.starts_with("clean: ")
+  }
+
+  printed == expected and closing_line == "not clean: {expected.size.with_noun("error", "errors")}"
 }

@@ -36,6 +36,17 @@ test "$code" = 1
 test "$(wc -l < out)" = 819001
 test "$(tail -n 1 out)" = 'not clean: 819,000 errors'
 
+# 20,000 paths for --only mustn't be gone through for each of those errors.
+others=$(seq -f '--only w%.0f.domain' 10001 30000)
+code=0
+timeout 20 "$PROGRAM" --once $others --only wide.domain net > picked || code=$?
+test "$code" = 1
+cmp out picked
+code=0
+timeout 20 "$PROGRAM" --once $others net > picked || code=$?
+test "$code" = 1
+echo 'not clean: 0 errors' | diff - picked
+
 # A domain's name is 8 MB long, and mustn't be gone through again for each of its associations.
 mkdir long
 {

@@ -26,6 +26,16 @@ printf 'caf\357\277\275/\357\277\275.domain:1: %s\nnot clean: 1 error\n' \
   'the level must be a number from 0 to 7' | diff - out
 echo 'warn: validated files=3 errors=1' | diff - log
 
+# --only tells those two apart as well, before the folder or after it.
+code=0
+"$PROGRAM" --once --only "$(printf 'caf\351/\350.domain')" net > picked 2> log || code=$?
+test "$code" = 1
+diff out picked
+code=0
+"$PROGRAM" --once net --only "$(printf 'caf\351/\351.domain')" > picked 2> log || code=$?
+test "$code" = 1
+echo 'not clean: 0 errors' | diff - picked
+
 # A faulty file that's moved between folders during the read never lets a run pass.
 mkdir -p moving/sub
 for number in $(seq 1000); do echo "domain d$number level 1" > "moving/$number.domain"; done
