@@ -8,7 +8,7 @@ import io
 import logging
 import ./folder { File }
 import ./report
-import ./selection { Pick, Selection }
+import ./selection { Pick }
 import ./watcher
 
 // Validates a folder of maintenance domain files, and again whenever one changes.
@@ -21,9 +21,9 @@ data Options {
 Options is cli.Cli { folder as "FOLDER", only as "--only PATH" }
 
 // Prints the report on these files and logs the pass. Returns whether they're clean.
-fn run_pass(files: [File], picked: Selection) -> Bool {
+fn run_pass(files: [File], only: [Pick]) -> Bool {
   claim if succeeds {
-    io.printed() == report.validate(files).text(picked).bytes
+    io.printed() == report.validate(files).text(only).bytes
       and result == report.validate(files).is_clean()
   }
 
@@ -36,7 +36,7 @@ fn run_pass(files: [File], picked: Selection) -> Bool {
   }
 
   found = report.validate(files)
-  io.write_stdout(found.text(picked))
+  io.write_stdout(found.text(only))
   logging.log(if found.is_clean() { :info } else { :warn }, "validated", numbers: [
     ("files", files.size),
     ("errors", found.problems.size),
@@ -60,6 +60,9 @@ fn run(options: Options) -> u8 {
       }
   }
 
+  // Every pass gets the paths from the command line.
+  claim before run_pass(_, only) { only == options.only }
+
   // With --once, the exit code is 0 exactly when the report that was printed is clean.
   claim if succeeds and options.once {
     last run_pass(files, _) returned _
@@ -67,13 +70,12 @@ fn run(options: Options) -> u8 {
   }
 
   top = options.folder.path()
-  picked = Selection(options.only)
   _ = io.Folder.open_to_read(top)  // A mistyped name is refused at once.
   if options.once {
-    return if run_pass(watcher.read_once(top), picked) { 0 } else { 1 }
+    return if run_pass(watcher.read_once(top), options.only) { 0 } else { 1 }
   }
 
-  watcher.run(top, files => { _ = run_pass(files, picked) })
+  watcher.run(top, files => { _ = run_pass(files, options.only) })
   0
 }
 

@@ -6,7 +6,7 @@ import ./grammar
 import ./parser
 import ./problems { Problem }
 import ./rules
-import ./selection { Selection }
+import ./selection { Pick, Selection }
 
 // `domains` come from the files that parsed. `problems` are in order of file and line.
 pub data Report { domains: List<Domain>, problems: List<Problem> }
@@ -141,27 +141,44 @@ fn load(file: File) -> Loaded {
 pub fn Report.is_clean(self) -> Bool { @problems.is_empty() }
 
 // An error with no line says that something wasn't checked at all, which nobody may miss.
-fn is_shown(problem: Problem, picked: Selection) -> Bool {
-  problem.line is none or picked.picks(problem.file)
+spec fn is_shown(problem: Problem, only: [Pick]) -> Bool {
+  problem.line is none or selection.is_picked(problem.file, only)
 }
 
 // A line for each error that's shown, and always a closing line, which shows where one report ends.
 // The verdict is on the whole folder, even if none of its errors is shown.
-pub fn Report.text(self, picked: Selection = Selection([])) -> Text {
-  spec shown = @problems.filter(problem => is_shown(problem, picked))
+pub fn Report.text(self, only: [Pick] = []) -> Text {
+  spec shown = @problems.filter(problem => is_shown(problem, only))
   claim result
     == shown.flat_map(problem => problem.text().bytes + ['\n'])
       + (if @problems.is_empty() { @summary() } else { error_count(shown.size) }).bytes
       + ['\n']
 
+  // Without --only, every error is printed and counted.
+  claim if only.is_empty() {
+    result
+      == @problems.flat_map(problem => problem.text().bytes + ['\n'])
+        + (if @problems.is_empty() { @summary() } else { error_count(@problems.size) }).bytes
+        + ['\n']
+  }
+
+  // Nobody misses an error in their own files, or that something wasn't checked.
+  claim every problem in @problems {
+    if problem.line is none or selection.is_picked(problem.file, only) {
+      result.contains("{problem.text()}\n")
+    }
+  }
+
+  picked = Selection(only)
   var text = "", count = 0
   for at, problem in @problems {
     // Without this, only the prover's longer search finds the proof.
     invariant text == @problems[..at]
-      .filter(done => is_shown(done, picked))
+      .filter(done => is_shown(done, only))
       .flat_map(done => done.text().bytes + ['\n'])
+    invariant count == @problems[..at].filter(done => is_shown(done, only)).size
 
-    if not is_shown(problem, picked) { continue }
+    if problem.line is not none and not picked.picks(problem.file) { continue }
     text.add("{problem.text()}\n")
     count += 1
   }
