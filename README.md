@@ -22,6 +22,25 @@ as in `warn: validated files=2 errors=2`. `--once` exits with 0 if the folder is
 isn't. The exit code is 2 for a wrong command line, a folder that can't be opened at the start, or
 a report that can't be printed.
 
+## Only your own files
+`--only PATH` leaves out the errors on the lines of other files, with `--once` or while watching.
+In example/provider.domain, misspell the last `endpoint`. That causes an error in east.domain too,
+but `out/mawatch --once --only provider.domain example` prints just:
+
+    provider.domain:5: expected `domain`, `path`, `association` or `endpoint`
+    not clean: 1 error
+
+PATH is written from the folder's top, as in `east/a.domain`, and needn't exist yet. It picks the
+file of that name, or everything below that subfolder. Whole names are compared and case matters, so
+`east` picks neither `east.domain` nor `eastern/a.domain`. One `/` at its end is ignored. A PATH
+that's empty, begins with `/`, or has an empty, `.` or `..` part is a wrong command line. To pick
+more, give the option several times.
+
+The whole folder is still checked, and the summary, the log and the exit code are about all of it.
+`not clean` counts the errors that were printed, so `not clean: 0 errors` means that they're all in
+files that you didn't pick. An error with no line, such as a file that can't be read or is misnamed,
+is always printed, since it means that something wasn't checked.
+
 ## Domain files
 Every file whose name ends in `.domain` holds one domain, and may be in a subfolder. It may have
 16 MiB (16,777,216 bytes) at most, and a larger one is an error.
@@ -120,10 +139,12 @@ clean.
   from being clean, and no other file is refused for its name. Each read is limited to exactly
   16 MiB, and the rules never see more than that of a file. That a larger file is refused, and not
   cut short, is only tested.
-- **Printing.** A pass prints a line for each error, in order of file and line, and one that has a
-  line begins with its file and line. The closing line begins with `clean: ` exactly when there are
-  none, and no error begins as a closing line does. The pass is logged with its counts, and `--once`
-  exits with 0 or 1 by whether it was clean.
+- **Printing.** Without `--only`, a pass prints a line for each error, in order of file and line.
+  With it, it prints exactly those that are in a picked file or have no line, in the same words and
+  order. An error that has a line begins with its file and line. The closing line begins with
+  `clean: ` exactly when the whole folder has no error, and no error begins as a closing line does.
+  The pass is logged with the whole folder's counts, and `--once` exits with 0 or 1 by whether the
+  folder was clean.
 - **No stale contents.** Each report is made from the latest read of the folder and nothing else,
   or says only that the folder kept changing, if the domains were seen to change during it.
   That read leaves out no domain file, nearly right name or link that its listing found, unless it's
@@ -137,6 +158,7 @@ proofs says that a pass finishes, or that the files fit in memory.
   bytes are read whole.
 - The watching: that a change leads to a new read, so that the last report follows the folder, and
   that a change during a read is seen.
+- That a wrong PATH for `--only` is refused, and a right one isn't.
 - The wording of the errors, the numbers in the closing line, the order of errors on one line, and
   that no error is printed twice.
 - That time and memory roughly follow the size of the files, however long a name is or however many
