@@ -56,6 +56,7 @@ proof fn placement_on_route(
     }
   }
 
+  // An endpoint has a position exactly when it's on the path, and that is where its point is.
   prove every each in association.endpoints {
     is_on(each, path.points) == (position_of(each, route) is not none)
       and if position_of(each, route) is some(at) { each.point == path.points[at] }

@@ -42,6 +42,7 @@ proof fn no_error_means_nested(layers: [Layer]) {
   require every problem: Problem { not is_hop_error(problem, layers) }
   claim are_all_nested(layers)
 
+  // So no error for `inside` stands in for one on hops.
   prove every layer in layers { levels.inside_cause(layer, layers) is none }
   prove every later in 0..layers.size {
     every earlier in 0..later { are_nested(layers[earlier], layers[later]) }
