@@ -513,6 +513,7 @@ test "with --only, the errors are the model's after any edit" (
   change: Edit,
   only: Onlys,
 ) with scenarios {
+  set_time_limit(120s)
   paths = only.map(each => each.path)
   scenarios.run(main, autostart: false, files: [("net/README", "")], () => {
     var drafts = Map<Text, model.Draft>()
