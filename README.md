@@ -129,10 +129,10 @@ clean.
   differ and the higher covers the lower. Two have the same level only where the path, in a file
   that parses, shows that they share no hop. src/hops.stet says what hops and covering are.
 - **Blame.** In a file that parses, a line has an error exactly when its domain, path,
-  association or endpoint is at fault (src/blame.stet). Each rule that it breaks is reported, with
-  the right ID, name or level, and the right place of whatever it clashes with, except that a `must
-  be below` error for `inside` stands in for one on hops. That the message shows those correctly is
-  only tested.
+  association or endpoint is at fault (src/blame.stet). Each rule that it breaks is reported, but a
+  level that's too high for both `inside` and the path gets just one error. Each error has the right
+  ID, name or level, and the right place of whatever it clashes with. That its message shows those
+  correctly is only tested.
 - **Broken files.** A file that doesn't parse gets all of its parse errors and no other error. One
   that was refused or couldn't be read gets only the reason.
 - **Refused files.** A file that's found with a nearly right name isn't read and keeps the folder
@@ -145,24 +145,27 @@ clean.
   `clean: ` exactly when the whole folder has no error, and no error begins as a closing line does.
   The pass is logged with the whole folder's counts, and `--once` exits with 0 or 1 by whether the
   folder was clean.
-- **No stale contents.** Each report is made from the latest read of the folder and nothing else,
-  or says only that the folder kept changing, if the domains were seen to change during it.
-  That read leaves out no domain file, nearly right name or link that its listing found, unless it's
-  hidden, and a listing that fails outright is an error.
+- **No stale contents.** Each report is made from the latest read of the folder and nothing else.
+  If the domains seemed to change during that read, none of it is used. That the report then says
+  `kept changing`, and isn't clean, is only tested.
+- **Nothing skipped.** A read takes in every domain file, nearly right name and link that it finds
+  when it lists the folder, unless it's hidden. If the top folder can't be listed, that's an error.
 
 The proofs of blame and of broken files assume that the listing names no file twice. None of the
 proofs says that a pass finishes, or that the files fit in memory.
 
 **Only tested:**
-- That the listing reaches every subfolder, that one it can't open is an error, and that each file's
-  bytes are read whole.
-- The watching: that a change leads to a new read, so that the last report follows the folder, and
-  that a change during a read is seen.
+- That the listing reaches every subfolder, that one it can't open is an error, that hidden files
+  are left out, and that each file's bytes are read whole.
+- The watching: that a change leads to a new read, so that the last report follows the folder.
+- That a change to the domains during a read is seen, and that a change to another file isn't taken
+  for one.
 - That a wrong PATH for `--only` is refused, and a right one isn't.
 - The wording of the errors, the numbers in the closing line, the order of errors on one line, and
   that no error is printed twice.
-- That time and memory roughly follow the size of the files, however long a name is or however many
-  associations a service has, and that a file over the limit costs no more for being larger.
+- That time and memory roughly follow the size of the files, however long a domain's name is or
+  however many associations a service has, and that a file over the limit costs no more for being
+  larger.
 
 The tests compare the reports with a plain model while generated edits race the watcher. Scripts try
 the built program with real watches, and on a folder of 950,000 endpoints, which takes about half
