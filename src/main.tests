@@ -129,6 +129,53 @@ test "other endings, hidden names and subfolders aren't nearly right" with scena
   })
 }
 
+const repeats_an_id =
+  "domain east level 2\nassociation gold service s\n  endpoint 1\n  endpoint 1\n"
+
+test "a space at the end of a name doesn't hide the file" with scenarios {
+  with_folder(() => {
+    expect check_only("", [("east.domain ", repeats_an_id), ("provider.domain", provider)])
+      == CommandResult {
+        exit_code: 1,
+        stdout: "east.domain : {misnamed}\nnot clean: 1 error\n",
+        stderr: "warn: validated files=2 errors=1\n",
+      }
+  })
+}
+
+test "nor do tabs and line breaks, even after a name that's only nearly right" with scenarios {
+  names = ["a.domain\r", "b.domain\t", "c.domain \r\n", "d.DOMAIN  ", "sub/e.Domain.txt "]
+  with_folder(() => {
+    expect check_only("", names.map(name => (name, repeats_an_id))).stdout == """
+      a.domain\u{fffd}: {misnamed}
+      b.domain\u{fffd}: {misnamed}
+      c.domain \u{fffd}\u{fffd}: {misnamed}
+      d.DOMAIN  : {misnamed}
+      sub/e.Domain.txt : {misnamed}
+      not clean: 5 errors
+
+      """
+  })
+}
+
+test "a space changes nothing for other files, hidden names and subfolders" with scenarios {
+  with_folder(() => {
+    as_operator(() => {
+      io.rename("net/operators", "net/old.domain ")
+      io.rename("net/provider.domain", "net/the provider .domain")
+    })
+
+    for name in [
+      "east.domain.bak ", ".east.domain ", ".old/east.domain ", "east.domain 2", "east.domain .txt",
+      "notes.txt ",
+    ] {
+      write_file("net/{name}", repeats_an_id)
+    }
+
+    expect check_once().stdout == clean
+  })
+}
+
 test "a link with a nearly right name gets only the error for a link" with scenarios {
   with_folder(() => {
     as_operator(() => file_details.make_symlink("provider.domain", "net/more.DOMAIN"))
@@ -290,7 +337,7 @@ test "a tie is clean only while the file with its path parses" with scenarios {
 }
 
 test "a file that's misnamed helps no other to pass, until its name is mended" with scenarios {
-  name = each("provider.domain.txt", "provider.DOMAIN")
+  name = each("provider.domain.txt", "provider.DOMAIN", "provider.domain ")
   with_folder(() => {
     process = start_watching()
     expect printed_after(
@@ -786,6 +833,16 @@ test "a misnamed file in a picked subfolder is reported" with scenarios {
           """,
         stderr: "warn: validated files=4 errors=3\n",
       }
+  })
+}
+
+test "a name that ends in a space is reported, though it isn't picked" with scenarios {
+  with_folder(() => {
+    expect check_only("--only provider.domain", [
+      ("provider.domain", provider),
+      ("east.domain", repeats_an_id),
+      ("west.domain ", "domain west level 1\n"),
+    ]).stdout == "west.domain : {misnamed}\nnot clean: 1 error\n"
   })
 }
 

@@ -73,7 +73,7 @@ SlowWatch is Watch {
 // The two reads agree, so only the watch can show that they're wrong.
 test "a faulty file that dodges both reads isn't missed, though word of another file comes first"
     with Fs, Disk, FileInfo, FileControl, Disks = FakeDisk.new(), Watch = FakeWatch.new() {
-  name = each("west.domain", "west.DOMAIN", "west.domain.txt")
+  name = each("west.domain", "west.DOMAIN", "west.domain.txt", "west.domain ")
   Fs.files["net/a/{name}"] = copy "domain west level 8".bytes
   Fs.folders["net/b"] = true
   with Fs = Dodger { name }, Watch = SlowWatch {} {
