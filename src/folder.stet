@@ -19,9 +19,15 @@ pub spec fn are_in_order(files: [File]) -> Bool {
   }
 }
 
+// The name without the spaces, tabs, CRs and LFs at its end.
+spec fn visible_part(name: [u8]) -> [u8] {
+  name[..(name.find_last_where(byte => byte is not (' ' | '\t' | '\r' | '\n')) else -1) + 1]
+}
+
 spec fn is_nearly_right(name: [u8]) -> Bool {
+  lowercase = visible_part(name).lower_ascii()
   not name.ends_with(".domain")
-    and (name.lower_ascii().ends_with(".domain") or name.lower_ascii().ends_with(".domain.txt"))
+    and (lowercase.ends_with(".domain") or lowercase.ends_with(".domain.txt"))
 }
 
 // Each link, domain file and misnamed file among these entries is in `files`, unless it's hidden.
@@ -110,6 +116,8 @@ pub fn is_domain_file(name: [u8]) -> Bool { name.ends_with(".domain") }
 
 // Such as east.DOMAIN, or east.domain.txt as some editors save it.
 pub fn is_misnamed(name: [u8]) -> Bool {
+  claim result == is_nearly_right(name)
+
   lowercase = name.lower_ascii()
   not is_domain_file(name)
     and (lowercase.ends_with(".domain") or lowercase.ends_with(".domain.txt"))
