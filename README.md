@@ -47,8 +47,9 @@ Every file whose name ends in `.domain` holds one domain, and may be in a subfol
 
 A name that's nearly right is an error, and its file isn't read. That's one that doesn't end in
 `.domain`, but ends in `.domain` or `.domain.txt` when ASCII case is ignored, such as `east.DOMAIN`.
-Other files, such as `east.domain.bak`, and names that begin with a dot, are left out. A subfolder
-is entered whatever its ending.
+Spaces, tabs, CRs and LFs after that ending are ignored too, so `east.domain` with a space after it
+is nearly right. Other files, such as `east.domain.bak`, and names that begin with a dot, are left
+out. A subfolder is entered whatever its ending.
 
     # The eastern operator's part of the provider's network.
     domain east level 2

@@ -4,6 +4,9 @@ import system { FsError }
 
 const max_file_bytes = 16 << 20
 
+// These don't show at the end of a name. `trim_end` would drop form feeds too.
+const blanks = ascii_set(" \t\r\n")
+
 // `name` is a path below the folder, and "." is the folder itself.
 pub data File { name: Text, contents: Contents }
 
@@ -114,11 +117,12 @@ fn add_files(top: Path, edit files: List<File>) {
 
 pub fn is_domain_file(name: [u8]) -> Bool { name.ends_with(".domain") }
 
-// Such as east.DOMAIN, or east.domain.txt as some editors save it.
+// Such as east.DOMAIN, `east.domain ` with a stray space, or east.domain.txt as some editors save
+// it.
 pub fn is_misnamed(name: [u8]) -> Bool {
   claim result == is_nearly_right(name)
 
-  lowercase = name.lower_ascii()
+  lowercase = name.trim_end_chars(blanks).lower_ascii()
   not is_domain_file(name)
     and (lowercase.ends_with(".domain") or lowercase.ends_with(".domain.txt"))
 }
