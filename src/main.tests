@@ -228,6 +228,40 @@ test "a file or a subfolder that can't be read is an error, and so is a link" wi
   })
 }
 
+const denied = "can't be read: access is denied"
+
+// Makes these entries of net fail when they're looked up, as a mount that has dropped does.
+fn deny(names: [Str]) {
+  main_host().edit_disk(disk => { disk.denied = names.map(name => "net/{name}") })
+}
+
+test "a hidden entry that can't be examined hides no error, and isn't one" with scenarios {
+  name = each(".remote", "operators/.remote")
+  with_folder(() => {
+    write_file("net/{name}/a.domain", "nonsense")
+    write_file("net/provider.domain", "{provider}\nendpoint 0")
+    deny([name])
+    expect check_once().stdout == id_is_zero
+    write_file("net/provider.domain", provider)
+    expect check_once().stdout == clean
+  })
+}
+
+test "any other entry that can't be examined is an error of its own, for everyone" with scenarios {
+  options = each("", "--only provider.domain")
+  with_folder(() => {
+    write_file("net/notes.txt", "")
+    write_file("net/provider.domain", "{provider}\nendpoint 0")
+    deny(["notes.txt"])
+    expect run_command("--once {options} net").stdout == """
+      notes.txt: {denied}
+      provider.domain:5: endpoint ID 0 is outside 1 to 8191
+      not clean: 2 errors
+
+      """
+  })
+}
+
 test "a file's name can't forge a line of the report" with scenarios {
   with_folder(() => {
     write_file("net/a\nclean.domain", "")
@@ -479,13 +513,12 @@ test "when the system has no watches left, it warns and still notices a change" 
 
 test "a read that failed is tried again, though nothing has changed" with scenarios {
   with_folder(() => {
-    main_host().edit_disk(disk => { disk.denied = ["net/provider.domain"] })
+    deny(["provider.domain"])
     process = start_watching()
-
-    // The fake refuses even to look the file up, which fails the listing of its folder.
-    expect process.stdout() == ".: can't be read: access is denied\nnot clean: 1 error\n"
+    expect process.stdout()
+      == "{provider_is_gone}\nprovider.domain: {denied}\nnot clean: 2 errors\n"
     expect printed_after(process, () => {
-      main_host().edit_disk(disk => { disk.denied = [] })
+      deny([])
       wait(5s)
     }) == clean
   })
