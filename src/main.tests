@@ -262,6 +262,46 @@ test "any other entry that can't be examined is an error of its own, for everyon
   })
 }
 
+// An entry of each kind, in the order of a report. `error` is what it gets if it can be examined.
+table Entry     | path: Str           | error: Str? {
+  hidden_file   | ".a.domain"         | none
+  hidden_folder | ".remote"           | none
+  domain        | "a.domain"          | ":1: the level must be a number from 0 to 7"
+  misnamed      | "b.domain "         | ": {misnamed}"
+  link          | "more"              | ": symbolic links aren't followed, so what this leads to isn't checked"
+  other         | "notes.txt"         | none
+  subfolder     | "sub"               | none
+  nested_hidden | "sub/.c.domain.swp" | none
+  nested_domain | "sub/c.domain"      | ":1: the level must be a number from 0 to 7"
+  nested_folder | "sub/deep"          | none
+  deep_misnamed | "sub/deep/d.DOMAIN" | ": {misnamed}"
+  last_domain   | "z.domain"          | ":1: the level must be a number from 0 to 7"
+}
+
+test "whichever entries can't be examined, all the others are checked" (failing: List<Entry>)
+    with scenarios {
+  var expected = List<Text>()
+  for entry in Entry.all {
+    is_below_failing = failing.any(above => entry.path.starts_with("{above.path}/"))
+    if is_below_failing or entry is :hidden_file | :hidden_folder | :nested_hidden { continue }
+    error = if failing.has(entry) { ": {denied}" } else { entry.error else continue }
+    expected.push("{entry.path}{error}\n")
+  }
+
+  with_folder(() => {
+    for entry in Entry.all {
+      match entry {
+        :link => as_operator(() => file_details.make_symlink("sub", "net/{entry.path}"))
+        :hidden_folder | :subfolder | :nested_folder => write_file("net/{entry.path}/README", "")
+        else => write_file("net/{entry.path}", "domain faulty level 8")
+      }
+    }
+
+    deny(failing.map(entry => entry.path))
+    expect check_once().stdout == "{expected.join("")}not clean: {expected.size} errors\n"
+  })
+}
+
 test "a file's name can't forge a line of the report" with scenarios {
   with_folder(() => {
     write_file("net/a\nclean.domain", "")
