@@ -34,6 +34,7 @@
 13. Every error in a picked file is printed, just as it is without `--only`.
 14. `--only` changes which errors are printed and their count in the closing line, and never the
     verdict, the exit code or the log. Without it, every error is printed.
+15. Unless it's hidden, a nearly right name or an entry that can't be examined is always an error.
 
 ## Other rules that a user would notice
 - A batch of changes ends after 100 ms without one. Changes that never pause still get a report
@@ -53,6 +54,9 @@
   one, so give the whole path.
 - A symbolic link in the folder is an error whatever it leads to, unless its name begins with a dot.
   The folder itself may be a link.
+- An entry that can't be examined gets only `can't be read`, even if its name is nearly right. One
+  that's listed, but that Linux then says isn't there, counts as removed. A subfolder that can't be
+  examined, even a hidden one, may keep the folder from being watched.
 - An error about a whole file or subfolder, such as one that can't be read, has no line.
 - An error that would begin as a closing line does, such as one on a subfolder called `clean`, has
   `./` before its path.

@@ -51,6 +51,9 @@ Spaces, tabs, CRs and LFs after that ending are ignored too, so `east.domain` wi
 is nearly right. Other files, such as `east.domain.bak`, and names that begin with a dot, are left
 out. A subfolder is entered whatever its ending.
 
+An entry that can't be examined, as when a mount has dropped, may be a subfolder. So unless its name
+begins with a dot, it gets a `can't be read` error of its own, and the rest is still checked.
+
     # The eastern operator's part of the provider's network.
     domain east level 2
 
@@ -149,15 +152,17 @@ clean.
 - **No stale contents.** Each report is made from the latest read of the folder and nothing else.
   If the domains seemed to change during that read, none of it is used. That the report then says
   `kept changing`, and isn't clean, is only tested.
-- **Nothing skipped.** A read takes in every domain file, nearly right name and link that it finds
-  when it lists the folder, unless it's hidden. If the top folder can't be listed, that's an error.
+- **Nothing skipped.** A read lists the folder and every subfolder that it finds. It takes in every
+  domain file, nearly right name and link there, unless it's hidden or has gone meanwhile. Any such
+  entry that can't be examined, or subfolder that can't be listed, is an error under its own name.
+  If the top folder can't be listed, that's an error too.
 
 The proofs of blame and of broken files assume that the listing names no file twice. None of the
 proofs says that a pass finishes, or that the files fit in memory.
 
 **Only tested:**
-- That the listing reaches every subfolder, that one it can't open is an error, that hidden files
-  are left out, and that each file's bytes are read whole.
+- That hidden files are left out, that an entry which can't be examined hides no other, and that
+  each file's bytes are read whole.
 - The watching: that a change leads to a new read, so that the last report follows the folder.
 - That a change to the domains during a read is seen, and that a change to another file isn't taken
   for one.

@@ -28,15 +28,24 @@ test "when the watch may have missed a change, the domains count as changed" {
 type Dodger { name: Text }
 
 Dodger is Fs {
-  fn list_with_stat(self, at: system.At) -> Fs.list_with_stat {
-    if Fs.list_with_stat(at) is :ok(entries) and entries.any(entry => entry.name == @name) {
+  fn list(self, at: system.At) -> Fs.list {
+    if Fs.list(at) is :ok(names) and names.has(@name) {
       dodge(@name) catch e { panic("the operator's change failed: {e}") }
     }
 
-    Fs.list_with_stat(at)
+    Fs.list(at)
   }
 
-  forward begin, read, write, list, stat_path, prefetch, mkdir, mkdir_above, rename, remove
+  forward begin,
+    read,
+    write,
+    list_with_stat,
+    stat_path,
+    prefetch,
+    mkdir,
+    mkdir_above,
+    rename,
+    remove
 }
 
 fn dodge(name: Str) {
