@@ -1,3 +1,4 @@
+import file_details
 import io
 import system { Disks, FakeDisk }
 import unix { FakeWatch }
@@ -22,6 +23,10 @@ test "a misnamed file counts with the domains when it comes or goes, but not whe
 test "when the watch may have missed a change, the domains count as changed" {
   expect changed_by(each(:events_lost, :watch_ended), "") == :domains
 }
+
+fn check_once() -> Text { report.validate(read_once("net")).text() }
+
+const gave_up = ".: kept changing while it was read, so it isn't checked\nnot clean: 1 error\n"
 
 // An operator who keeps the file `name` out of every listing. Just before its subfolder is listed,
 // they save notes.txt, and then move the file to the other subfolder.
@@ -87,7 +92,64 @@ test "a faulty file that dodges both reads isn't missed, though word of another 
   Fs.folders["net/b"] = true
   with Fs = Dodger { name }, Watch = SlowWatch {} {
     expect folder.read("net").is_empty()
-    expect report.validate(read_once("net")).text()
-      == ".: kept changing while it was read, so it isn't checked\nnot clean: 1 error\n"
+    expect check_once() == gave_up
   }
+}
+
+test "with no watch, a faulty file that dodges both reads isn't missed"
+    with Fs, Disk, FileInfo, FileControl, Disks = FakeDisk.new(), Watch = FakeWatch.new() {
+  name = each("west.domain", "west.DOMAIN")
+  Fs.files["net/a/{name}"] = copy "domain west level 8".bytes
+  Fs.folders["net/b"] = true
+  Fs.max_watches = 0
+  with Fs = Dodger { name } { expect check_once() == gave_up }
+}
+
+// Gives net/a.domain and net/z.domain each a second name, outside net. The first is faulty.
+fn make_linked_files() {
+  io.make_folders("net")
+  for (name, level) in [("a", 8), ("z", 1)] {
+    io.save("./{name}", "domain {name} level {level}")
+    file_details.make_hard_link("./{name}", "net/{name}.domain")
+  }
+}
+
+// Makes one of those files faulty and then the other sound, through their second names.
+fn pass_fault(from: Str, to: Str) {
+  io.open_to_write("./{to}").write_at(0, "domain {to} level 8")
+  io.open_to_write("./{from}").write_at(0, "domain {from} level 1")
+}
+
+// An operator who makes each of those files sound just before it's read.
+type Mender {}
+
+Mender is Fs {
+  fn read(self, at: system.At, max_bytes: Int) -> Fs.read {
+    (from, to) = if at is :below(_, name) and name == "a.domain".bytes {
+      ("a", "z")
+    } else {
+      ("z", "a")
+    }
+
+    pass_fault(from, to) catch e { panic("the operator's change failed: {e}") }
+    Fs.read(at, max_bytes)
+  }
+
+  forward begin,
+    write,
+    list,
+    list_with_stat,
+    stat_path,
+    prefetch,
+    mkdir,
+    mkdir_above,
+    rename,
+    remove
+}
+
+test "a fault that's passed between files through hard links isn't missed"
+    with Fs, Disk, FileInfo, FileControl, Disks = FakeDisk.new(), Watch = FakeWatch.new() {
+  Fs.max_watches = each(none, 0)
+  make_linked_files()
+  with Fs = Mender {} { expect check_once() == gave_up }
 }
