@@ -116,8 +116,9 @@ fn make_linked_files() {
 
 // Makes one of those files faulty and then the other sound, through their second names.
 fn pass_fault(from: Str, to: Str) {
-  io.open_to_write("./{to}").write_at(0, "domain {to} level 8")
-  io.open_to_write("./{from}").write_at(0, "domain {from} level 1")
+  outside = io.Folder.open_to_edit(".")
+  outside.open_to_write(to).write_at(0, "domain {to} level 8")
+  outside.open_to_write(from).write_at(0, "domain {from} level 1")
 }
 
 // An operator who makes each of those files sound just before it's read.
@@ -152,4 +153,65 @@ test "a fault that's passed between files through hard links isn't missed"
   Fs.max_watches = each(none, 0)
   make_linked_files()
   with Fs = Mender {} { expect check_once() == gave_up }
+}
+
+// Changes that can be undone, so that two reads may agree though neither is right.
+table Trick      | moved: Str? {
+  pass_fault     | none
+  move_file      | "west.domain"
+  move_misnamed  | "west.DOMAIN"
+  move_subfolder | "west"
+}
+
+// Before each look at the disk, it does or undoes its trick if the next of `turns` is true.
+type Juggler { trick: Trick, turns: List<Bool>, is_done: Bool = false }
+
+fn Juggler.take_turn(edit self) {
+  if @turns.pop() != true { return }
+  @is_done = not @is_done
+  (from, to) = if @is_done { ("a", "z") } else { ("z", "a") }
+  if @trick.moved is some(name) {
+    expect Fs.rename(:path("net/sub/{from}/{name}"), :path("net/sub/{to}/{name}")) == :done
+  } else {
+    pass_fault(from, to) catch e { panic("the operator's change failed: {e}") }
+  }
+}
+
+Juggler is Fs {
+  fn list(edit self, at: system.At) -> Fs.list {
+    @take_turn()
+    Fs.list(at)
+  }
+
+  fn stat_path(edit self, at: system.At) -> Fs.stat_path {
+    @take_turn()
+    Fs.stat_path(at)
+  }
+
+  fn read(edit self, at: system.At, max_bytes: Int) -> Fs.read {
+    @take_turn()
+    Fs.read(at, max_bytes)
+  }
+
+  forward begin, write, list_with_stat, prefetch, mkdir, mkdir_above, rename, remove
+}
+
+test "whenever changes are made and undone, a folder that's always faulty isn't called clean" (
+  trick: Trick,
+  turns: [Bool; 64],
+  can_watch: Bool,
+) with Fs, Disk, FileInfo, FileControl, Disks = FakeDisk.new(), Watch = FakeWatch.new() {
+  if not can_watch { Fs.max_watches = 0 }
+  Fs.folders["net/sub/z"] = true
+  faulty = "domain west level 8"
+  match trick {
+    :pass_fault => make_linked_files()
+    :move_file => Fs.write_file("net/sub/a/west.domain", faulty)
+    :move_misnamed => Fs.write_file("net/sub/a/west.DOMAIN", faulty)
+    :move_subfolder => Fs.write_file("net/sub/a/west/a.domain", faulty)
+  }
+
+  with Fs = Juggler { trick, turns: copy turns[..] } {
+    expect check_once().lines().last()?.starts_with("not clean: ") == true
+  }
 }
