@@ -21,8 +21,8 @@
    helps another file to pass.
 5. Once the changes stop, the last report is exactly that of the folder as it now stands.
 6. A domain file that couldn't be read is an error, and is never passed over in silence.
-7. A report never mixes two states of the folder, but for the moving link that README.md gives as a
-   limit.
+7. A report never mixes two states of the folder, so one that's faulty at every moment is never
+   called clean, but for the limits in README.md.
 8. The watcher never changes the operators' files.
 9. A folder is never called clean while it has a nearly right file name, a domain file over 16 MiB,
    or a `#` inside a word outside a comment.
@@ -46,9 +46,9 @@
   the folder gets that error until it ends.
 - A change to any file starts a pass, even if the report stays the same, except in `.git`. A write
   to a file that isn't a domain file counts only when it's closed, so the log may be in the folder.
-- A quiet folder is read again every 5 seconds, and reported only if it differs. That finds changes
-  which Linux doesn't tell of, such as those on a network disk. If the folder can't be watched, a
-  warning is logged and these reads carry on.
+- A quiet folder is read again every 5 seconds, and reported only if it differs in more than its
+  times. That finds changes which Linux doesn't tell of, such as those on a network disk. If the
+  folder can't be watched, a warning is logged and these reads carry on.
 - If the folder disappears while it's watched, that's an error on `.` until it comes back. If
   the working folder was removed too, as with `mawatch .`, a relative name never leads to the new
   one, so give the whole path.

@@ -117,9 +117,21 @@ A file that doesn't parse gets only its parse errors, and the rules treat it as 
 same with a file that's refused for its name or its size.
 
 ## Limits
+A read of the folder is done again if it overlaps a change. That's seen by the watch, by reading
+twice, and by the modification times of the domain files. If the folder can't be watched, its own
+time counts too, and so do those of its subfolders that aren't hidden, whatever changed them.
+
+Changes that leave no such trace can be missed if they're undone during the read, and a faulty folder
+can then be called clean. Where no watch tells of them, those are:
+- Writes through `mmap`, which needn't change the file's time.
+- Changes after which the time is put back, as by `touch -r` or `cp -p`.
+- Changes within one tick of the disk's clock, which is a few milliseconds, or 2 seconds on FAT, and
+  those on a network disk that goes on showing the old time.
+- Moves from another machine while the folder is watched, since the folders' times aren't used then.
+
 Linux doesn't say that what moved is a link. So a symbolic link with a name such as `more`, which
-moves between subfolders during every read for 2 seconds, can be missed, and the folder called
-clean.
+moves between subfolders during every read for 2 seconds, can be missed in a folder that's watched.
+So can a file that moves likewise, and whose only fault is that it can't be examined.
 
 ## What's proved, and what's tested
 **Proved,** for any contents of the files:

@@ -1,11 +1,20 @@
 // Finds and reads the domain files. No other module opens a file.
 import io
-import system { FsError, Stat }
+import system { FileTime, FsError, Stat }
 
 const max_file_bytes = 16 << 20
 
 // These don't show at the end of a name. `trim_end` would drop form feeds too.
 const blanks = ascii_set(" \t\r\n")
+
+// What one read found. Each modification time was taken before its file was read or its folder was
+// listed, so a later snapshot has another time if there has been a change since, even one that was
+// undone.
+pub data Snapshot {
+  files: List<File> = [],
+  file_times: List<(Text, FileTime)> = [],    // of the domain files
+  folder_times: List<(Text, FileTime)> = [],  // of the folder and its subfolders that aren't hidden
+}
 
 // `name` is a path below the folder, and "." is the folder itself.
 pub data File { name: Text, contents: Contents }
@@ -66,16 +75,16 @@ spec fn is_judged_rightly(file: File) -> Bool {
 // Returns the domain files below `top`, sorted by name. Whatever might hide one, such as a link, a
 // nearly right name or an entry that can't be examined or listed, is returned too, so that it's
 // never passed over.
-pub fn read(top: Path) -> List<File> {
-  claim every later in 0..result.size {
-    every earlier in 0..later { result[earlier].name <= result[later].name }
+pub fn read(top: Path) -> Snapshot {
+  claim every later in 0..result.files.size {
+    every earlier in 0..later { result.files[earlier].name <= result.files[later].name }
   }
 
   // Nothing that the walk found is left out, and a failure of the walk is never passed over.
-  claim any walk(_) returned entries { are_all_in(entries, result) }
-    or result.any(file => file.name == "." and file.contents is :unreadable(_))
+  claim any walk(_) returned entries { are_all_in(entries, result.files) }
+    or result.files.any(file => file.name == "." and file.contents is :unreadable(_))
 
-  claim every file in result { is_judged_rightly(file) }
+  claim every file in result.files { is_judged_rightly(file) }
 
   // No other file is read, and the limit is exactly README.md's.
   claim before io.Folder.read(_, name, limit) { name.ends_with(".domain") and limit == 16_777_216 }
@@ -87,27 +96,29 @@ pub fn read(top: Path) -> List<File> {
     io.Folder.read,
   ]
 
-  var files = List<File>()
-  add_files(top, edit files) catch e {
-    files.push(File { name: ".", contents: :unreadable(e.reason) })
+  var snapshot = Snapshot {}
+  snapshot.fill(top) catch e {
+    snapshot.files.push(File { name: ".", contents: :unreadable(e.reason) })
   }
 
-  files.sort_by(file => file.name[..])
-  files
+  snapshot.files.sort_by(file => file.name[..])
+  snapshot
 }
 
-fn add_files(top: Path, edit files: List<File>) {
+fn Snapshot.fill(edit self, top: Path) {
   claim if succeeds {
-    any walk(_) returned entries { are_all_in(entries, files) }
+    any walk(_) returned entries { are_all_in(entries, @files) }
   }
 
-  claim if (old files).is_empty() { files.all(file => is_judged_rightly(file)) }
+  claim if (old @files).is_empty() { @files.all(file => is_judged_rightly(file)) }
 
   folder = io.Folder.open_to_read(top)
+  if folder.stat() is some(stat) { @folder_times.push((".", stat.modified)) }
   entries = walk(folder)
   for at, entry in entries {
-    invariant are_all_in(entries[..at], files)
+    invariant are_all_in(entries[..at], @files)
 
+    @add_time(entry)
     contents: Contents = match entry.found {
       :failed(reason) => :unreadable(reason)
       :examined(stat) if stat.kind is :folder => continue
@@ -121,7 +132,16 @@ fn add_files(top: Path, edit files: List<File>) {
       else => continue
     }
 
-    files.push(File { name: entry.name, contents })
+    @files.push(File { name: entry.name, contents })
+  }
+}
+
+fn Snapshot.add_time(edit self, entry: Entry) {
+  :examined(stat) = entry.found else return
+  if stat.kind is :folder {
+    @folder_times.push((entry.name, stat.modified))
+  } else if is_domain_file(entry.name) {
+    @file_times.push((entry.name, stat.modified))
   }
 }
 

@@ -55,8 +55,8 @@ fn run(options: Options) -> u8 {
       } else {
         last folder.read(from) returned latest
           and from == options.folder.path()
-          and latest == files
-          and checked == files
+          and latest.files == files
+          and checked.files == files
       }
   }
 

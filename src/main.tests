@@ -551,6 +551,18 @@ test "when the system has no watches left, it warns and still notices a change" 
   })
 }
 
+test "a recheck reports nothing if only times have changed" with scenarios {
+  with_folder(() => {
+    main_host().edit_disk(disk => { disk.max_watches = 0 })
+    process = start_watching()
+    expect printed_after(process, () => {
+      write_file("net/provider.domain", provider)
+      write_file("net/notes.txt", "")
+      wait(1m)
+    }) == ""
+  })
+}
+
 test "a read that failed is tried again, though nothing has changed" with scenarios {
   with_folder(() => {
     deny(["provider.domain"])

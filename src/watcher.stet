@@ -4,7 +4,7 @@ import file_watch { TreeWatch }
 import logging
 import tasks
 import unix
-import ./folder { File }
+import ./folder { File, Snapshot }
 
 // A batch of changes is over when there has been none for this long.
 const quiet_time = 100ms
@@ -48,11 +48,11 @@ fn read_whole(top: Path, due: MonotonicTime) -> Reading {
     // The watch starts before the read, so that no change can fall between the two. It's a new one
     // each time, so lost events and a folder that was replaced need no handling of their own.
     var changes = Changes.watch(top)
-    files = folder.read(top)
-    overlap = changes.overlap_with(top, files)
+    snapshot = folder.read(top)
+    overlap = changes.overlap_with(top, snapshot)
     if overlap is :nothing or Clock.monotonic() >= due {
       return Reading {
-        files: if overlap is :domains { kept_changing } else { files },
+        files: if overlap is :domains { kept_changing } else { snapshot.files },
         changes,
         is_stale: overlap is not :nothing,
       }
@@ -75,17 +75,21 @@ fn Changes.watch(top: Path) -> Changes {
   Changes { tree }
 }
 
-// What may have changed while `files` were being read. The second read is for the changes that
-// Linux doesn't tell of.
-fn Changes.overlap_with(edit self, top: Path, files: [File]) -> Changed {
-  if folder.read(top) != files { return :domains }
+// What may have changed while `first` was being read. The second read is for the changes that Linux
+// doesn't tell of.
+fn Changes.overlap_with(edit self, top: Path, first: Snapshot) -> Changed {
+  second = folder.read(top)
+  if second.files != first.files or second.file_times != first.file_times { return :domains }
+
+  // A folder's time doesn't say what came or went, so it's used only if there's no watch to ask.
+  if @tree is none and second.folder_times != first.folder_times { return :domains }
   @gather(notice_time, until: :domains)
 }
 
 // Waits until there's a change, or the folder turns out to differ from `reported`.
 fn Changes.wait_until_stale(edit self, top: Path, reported: [File]) {
   while not @arrive_within(recheck_time) {
-    if tasks.is_canceled() or folder.read(top) != reported { return }
+    if tasks.is_canceled() or folder.read(top).files != reported { return }
   }
 }
 

@@ -91,7 +91,7 @@ test "a faulty file that dodges both reads isn't missed, though word of another 
   Fs.files["net/a/{name}"] = copy "domain west level 8".bytes
   Fs.folders["net/b"] = true
   with Fs = Dodger { name }, Watch = SlowWatch {} {
-    expect folder.read("net").is_empty()
+    expect folder.read("net").files.is_empty()
     expect check_once() == gave_up
   }
 }
@@ -213,5 +213,70 @@ test "whenever changes are made and undone, a folder that's always faulty isn't 
 
   with Fs = Juggler { trick, turns: copy turns[..] } {
     expect check_once().lines().last()?.starts_with("not clean: ") == true
+  }
+}
+
+// Changes that leave everything as it was but for its time, and whether a read overlaps them.
+table Fidget       | name: Str         | comes_and_goes: Bool | counts: Bool | counts_with_no_watch: Bool {
+  domain_file      | "sub/a.domain"    | false                | true         | true
+  misnamed_file    | "b.DOMAIN"        | false                | false        | false
+  other_file       | "notes.txt"       | false                | false        | false
+  hidden_file      | ".cache/a.domain" | false                | false        | false
+  at_top           | "scratch"         | true                 | false        | true
+  in_subfolder     | "sub/.swap"       | true                 | false        | true
+  in_hidden_folder | ".cache/b.domain" | true                 | false        | false
+}
+
+const sound = "domain east level 1"
+
+// Makes its change before each file is read. A write goes through a hard link.
+type Fidgeter { fidget: Fidget }
+
+Fidgeter is Fs {
+  fn read(self, at: system.At, max_bytes: Int) -> Fs.read {
+    @fidget.make() catch e { panic("the operator's change failed: {e}") }
+    Fs.read(at, max_bytes)
+  }
+
+  forward begin,
+    write,
+    list,
+    list_with_stat,
+    stat_path,
+    prefetch,
+    mkdir,
+    mkdir_above,
+    rename,
+    remove
+}
+
+fn Fidget.make(self) {
+  here = io.Folder.open_to_edit(".")
+  if @comes_and_goes {
+    here.open_to_write("net/{@name}").close()
+    here.remove("net/{@name}")
+  } else {
+    here.open_to_write("link").write_at(0, sound)
+  }
+}
+
+test "a domain file's time counts, and with no watch so does a folder's, but no other"
+    with Fs, Disk, FileInfo, FileControl, Disks = FakeDisk.new(), Watch = FakeWatch.new() {
+  fidget = each(Fidget.all)
+  can_watch = each(true, false)
+  if not can_watch { Fs.max_watches = 0 }
+  for name in ["sub/a.domain", "b.DOMAIN", "notes.txt", ".cache/a.domain"] {
+    Fs.write_file("net/{name}", sound)
+  }
+
+  if not fidget.comes_and_goes {
+    file_details.make_hard_link_in(io.Folder.open_to_edit("."), "net/{fidget.name}", "link")
+  }
+
+  counts = if can_watch { fidget.counts } else { fidget.counts_with_no_watch }
+  at_rest = check_once()
+  expect at_rest.starts_with("b.DOMAIN: ")
+  with Fs = Fidgeter { fidget } {
+    expect check_once() == if counts { gave_up } else { at_rest }
   }
 }
