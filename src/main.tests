@@ -705,6 +705,24 @@ test "--once doesn't miss a faulty file that's moved while it reads" with scenar
   })
 }
 
+test "one save doesn't fail a folder that's slow to read" with scenarios {
+  operation = each(1..=60)
+  with_folder(() => {
+    (checked, save) = sim.pause_at_file_operation(
+      operation,
+      1m,
+      () => check_once(),
+      _ => {
+        write_file("net/provider.domain", "{provider} # saved")
+        wait(3s)  // The disk takes this long over one operation.
+      },
+    )
+
+    if operation == 60 { expect save is none }  // So no operation was left out.
+    expect (checked.exit_code, checked.stdout) == (0, clean)
+  })
+}
+
 // Whatever changed meanwhile, the verdict has to be true of a folder that really existed.
 test "--once reports the folder before an edit or after it, and never a mix" (
   start: [model.Draft; 4],
