@@ -44,6 +44,11 @@ type Reading { files: List<File>, changes: Changes, is_stale: Bool }
 // A read that overlapped a change may mix old files with new, or miss one that was moved. So it's
 // done again, until `due` has passed.
 fn read_whole(top: Path, due: MonotonicTime) -> Reading {
+  // It never gives up on domains that changed during just one try.
+  claim if last Changes.overlap_with returned :domains {
+    Changes.overlap_with.calls.count(call => call.result == :domains) >= 2
+  }
+
   loop {
     // The watch starts before the read, so that no change can fall between the two. It's a new one
     // each time, so lost events and a folder that was replaced need no handling of their own.

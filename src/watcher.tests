@@ -280,3 +280,75 @@ test "a domain file's time counts, and with no watch so does a folder's, but no 
     expect check_once() == if counts { gave_up } else { at_rest }
   }
 }
+
+// Takes this long to read each file.
+type SlowDisk { delay: Duration }
+
+SlowDisk is Fs {
+  fn read(self, at: system.At, max_bytes: Int) -> Fs.read {
+    _ = tasks.sleep(@delay)
+    Fs.read(at, max_bytes)
+  }
+
+  forward begin,
+    write,
+    list,
+    list_with_stat,
+    stat_path,
+    prefetch,
+    mkdir,
+    mkdir_above,
+    rename,
+    remove
+}
+
+// Adds comments to a file, one every 50 ms, so that it's sound throughout.
+fn add_comments(name: Str, count: Int) {
+  file = io.Folder.open_to_edit(".").open_to_write(name)
+  for _ in 0..count {
+    file.add("#\n")
+    _ = tasks.sleep(50ms)
+  }
+}
+
+// The milliseconds that a file takes to read.
+type Delay = Int where 0 <= it <= 5000
+type Percent = Int where 0 <= it <= 100
+type Writes = Int where 1 <= it <= 30
+
+const one_domain = "clean: 1 domain, 0 associations, 0 services, 0 endpoints\n"
+
+// A try reads the file twice, and the save begins at some point of the first try.
+test "however slow the disk, and whenever one save comes, a sound folder is called clean" (
+  delay: Delay,
+  start: Percent,
+  writes: Writes,
+  is_through_link: Bool,
+  can_watch: Bool,
+  is_once: Bool,
+) with Fs, Disk, FileInfo, FileControl, Disks = FakeDisk.new(), Watch = FakeWatch.new() {
+  if not can_watch { Fs.max_watches = 0 }
+  Fs.write_file("net/a.domain", "{sound}\n")
+  file_details.make_hard_link("net/a.domain", "link")
+  with Fs = SlowDisk { delay: Duration.from_ms(delay) } {
+    (first_report, _) = tasks.all(
+      () => if is_once { check_once() } else { first_report_of_watcher() },
+      () => {
+        _ = tasks.sleep(Duration.from_ms(2 * delay * start / 100))
+        add_comments(if is_through_link { "link" } else { "net/a.domain" }, writes)
+      },
+    )
+
+    expect first_report == one_domain
+  }
+}
+
+type Printed { text: Text }
+
+fn first_report_of_watcher() -> Text {
+  run("net", files => fail Printed { text: report.validate(files).text() }) catch e {
+    return e.text
+  }
+
+  panic("the watcher stopped by itself")
+}
