@@ -35,15 +35,17 @@
 14. `--only` changes which errors are printed and their count in the closing line, and never the
     verdict, the exit code or the log. Without it, every error is printed.
 15. Unless it's hidden, a nearly right name or an entry that can't be examined is always an error.
+16. A sound folder that holds still after one save is called clean, however slow it is to read.
 
 ## Other rules that a user would notice
 - A batch of changes ends after 100 ms without one. Changes that never pause still get a report
-  about every 2 seconds.
-- A read that overlaps a change is done again, with `--once` too. If a domain file or a subfolder is
-  still changing during the read after 2 seconds, the report is one error on `.` that says so. The
-  same goes for a file with a nearly right name that keeps coming, going or moving, but not for one
-  that's only written to. A domain file over 16 MiB counts as any other does, so a long copy into
-  the folder gets that error until it ends.
+  about every 2 seconds, plus the time of up to three tries if the folder is slow to read.
+- A read that overlaps a change is done again, with `--once` too. If a domain file or a subfolder
+  changes again during a later try that begins after 2 seconds, the report is one error on `.` that
+  says so. The time of the first try that it changed in isn't counted. The same goes for a file with
+  a nearly right name that keeps coming, going or moving, but not for one that's only written to. A
+  domain file over 16 MiB counts as any other does, so a long copy into the folder gets that error
+  until it ends.
 - A change to any file starts a pass, even if the report stays the same, except in `.git`. A write
   to a file that isn't a domain file counts only when it's closed, so the log may be in the folder.
 - A quiet folder is read again every 5 seconds, and reported only if it differs in more than its

@@ -163,7 +163,8 @@ So can a file that moves likewise, and whose only fault is that it can't be exam
   folder was clean.
 - **No stale contents.** Each report is made from the latest read of the folder and nothing else.
   If the domains seemed to change during that read, none of it is used. That the report then says
-  `kept changing`, and isn't clean, is only tested.
+  `kept changing`, and isn't clean, is only tested. A read is never given up unless the domains
+  seemed to change during at least two tries.
 - **Nothing skipped.** A read lists the folder and every subfolder that it finds. It takes in every
   domain file, nearly right name and link there, unless it's hidden or has gone meanwhile. Any such
   entry that can't be examined, or subfolder that can't be listed, is an error under its own name.
@@ -176,8 +177,10 @@ proofs says that a pass finishes, or that the files fit in memory.
 - That hidden files are left out, that an entry which can't be examined hides no other, and that
   each file's bytes are read whole.
 - The watching: that a change leads to a new read, so that the last report follows the folder.
-- That a change to the domains during a read is seen, and that a change to another file isn't taken
-  for one.
+- That a change to the domains during a read is seen, even if it's undone, and that a change to
+  another file isn't taken for one, unless it changes a folder's time and there's no watch.
+- That a sound folder is called clean after one save, however slow it is to read, and that changes
+  which never pause end in a report.
 - That a wrong PATH for `--only` is refused, and a right one isn't.
 - The wording of the errors, the numbers in the closing line, the order of errors on one line, and
   that no error is printed twice.

@@ -511,6 +511,33 @@ test "changes that never pause don't hold back the report for long" with scenari
   })
 }
 
+test "domains that never stop changing get a report about every 2 seconds" with scenarios {
+  with_folder(() => {
+    process = start_watching()
+    for _ in 0..1400 {
+      write_file("net/provider.domain", provider)
+      wait(5ms)
+    }
+
+    expect process.stdout()
+      == "{clean}{".: kept changing while it was read, so it isn't checked\nnot clean: 1 error\n".repeat(3)}"
+  })
+}
+
+test "one save isn't taken for endless changes, though other files have used up the time"
+    with scenarios {
+  moment = each(390..=410)  // It comes at around the time when a report is due.
+  with_folder(() => {
+    process = start_watching()
+    for count in 0..450 {
+      write_file(if count == moment { "net/provider.domain" } else { "net/busy" }, provider)
+      wait(5ms)
+    }
+
+    expect process.stdout() == clean.repeat(2)
+  })
+}
+
 test "a folder that's removed is an error until it comes back, and is then watched" with scenarios {
   with_folder(() => {
     process = start_watching()

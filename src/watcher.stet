@@ -12,7 +12,7 @@ const quiet_time = 100ms
 // How long the system gets to tell of a change that was made while the folder was being read.
 const notice_time = 10ms
 
-// Changes that never pause put off a report for about this long, and no longer.
+// Changes that never pause put off a report for about this long, besides the time of a few reads.
 const max_delay = 2s
 
 // How often a quiet folder is compared with what was last reported. Linux doesn't tell of a write
@@ -42,25 +42,46 @@ pub fn run<E>(top: Path, on_pass: fn([File]) fails E) {
 type Reading { files: List<File>, changes: Changes, is_stale: Bool }
 
 // A read that overlapped a change may mix old files with new, or miss one that was moved. So it's
-// done again, until `due` has passed.
-fn read_whole(top: Path, due: MonotonicTime) -> Reading {
+// done again, until the report is due.
+fn read_whole(top: Path, first_due: MonotonicTime) -> Reading {
   // It never gives up on domains that changed during just one try.
   claim if last Changes.overlap_with returned :domains {
     Changes.overlap_with.calls.count(call => call.result == :domains) >= 2
   }
 
+  var due = first_due, have_domains_changed = false
   loop {
+    invariant if have_domains_changed {
+      Changes.overlap_with.calls.count(call => call.result == :domains) >= 1
+    }
+
+    started = Clock.monotonic()
+
     // The watch starts before the read, so that no change can fall between the two. It's a new one
     // each time, so lost events and a folder that was replaced need no handling of their own.
     var changes = Changes.watch(top)
     snapshot = folder.read(top)
     overlap = changes.overlap_with(top, snapshot)
-    if overlap is :nothing or Clock.monotonic() >= due {
+    is_last_try = match overlap {
+      :nothing => true
+      :other_files => Clock.monotonic() >= due
+
+      // A slow try that ends after `due` says nothing of whether the changes lasted that long.
+      :domains => have_domains_changed and started >= due
+    }
+
+    if is_last_try {
       return Reading {
         files: if overlap is :domains { kept_changing } else { snapshot.files },
         changes,
         is_stale: overlap is not :nothing,
       }
+    }
+
+    // This may be one save that has only just begun, so the time that the try took is given back.
+    if overlap is :domains and not have_domains_changed {
+      have_domains_changed = true
+      due = Clock.monotonic() + max(due - started, quiet_time)
     }
 
     changes.wait_for_pause(due)

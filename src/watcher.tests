@@ -343,6 +343,25 @@ test "however slow the disk, and whenever one save comes, a sound folder is call
   }
 }
 
+test "however slow the disk, changes that never pause end in a report"
+    with Fs, Disk, FileInfo, FileControl, Disks = FakeDisk.new(), Watch = FakeWatch.new() {
+  delay = each(60ms, 700ms, 5s)  // No read fits between two of the writes.
+  Fs.max_watches = each(none, 0)
+  Fs.write_file("net/a.domain", "{sound}\n")
+  with Fs = SlowDisk { delay } {
+    start = Clock.monotonic()
+    (took, _) = tasks.all(
+      () => {
+        expect check_once() == gave_up
+        Clock.monotonic() - start
+      },
+      () => add_comments("net/a.domain", 700),
+    )
+
+    expect took < 2.5s + delay * 6  // That's three tries, of two reads each.
+  }
+}
+
 type Printed { text: Text }
 
 fn first_report_of_watcher() -> Text {
