@@ -76,3 +76,17 @@ for size in 16777217 1T; do
   printf '%s\n' "big.domain: isn't checked, since it's larger than 16 MiB" 'not clean: 1 error' |
     diff - out
 done
+
+# One save during the read of 150,000 files doesn't fail them.
+mkdir many
+awk 'BEGIN {
+  for (number = 1; number <= 150000; number++) {
+    file = "many/" number ".domain"
+    print "domain d" number " level 1" > file
+    close(file)
+  }
+}'
+(sleep 0.3; echo '# saved' >> many/1.domain) &
+timeout 60 "$PROGRAM" --once many > out
+wait
+echo 'clean: 150,000 domains, 0 associations, 0 services, 0 endpoints' | diff - out
