@@ -38,8 +38,9 @@ more, give the option several times.
 
 The whole folder is still checked, and the summary, the log and the exit code are about all of it.
 `not clean` counts the errors that were printed, so `not clean: 0 errors` means that they're all in
-files that you didn't pick. An error with no line, such as a file that can't be read or is misnamed,
-is always printed, since it means that something wasn't checked.
+files that you didn't pick. A picked file may still be their cause: lower the provider to level 1,
+and the one error is in east.domain. An error with no line, such as a file that can't be read or is
+misnamed, is always printed, since it means that something wasn't checked.
 
 ## Domain files
 Every file whose name ends in `.domain` holds one domain, and may be in a subfolder. It may have
@@ -121,13 +122,15 @@ A read of the folder is done again if it overlaps a change. That's seen by the w
 twice, and by the modification times of the domain files. If the folder can't be watched, its own
 time counts too, and so do those of its subfolders that aren't hidden, whatever changed them.
 
-Changes that leave no such trace can be missed if they're undone during the read, and a faulty folder
-can then be called clean. Where no watch tells of them, those are:
+Changes that leave no such trace can be missed if they're undone during the read, and a faulty
+folder can then be called clean. Unless a watch tells of them within 10 ms of the read's end, those
+are:
 - Writes through `mmap`, which needn't change the file's time.
 - Changes after which the time is put back, as by `touch -r` or `cp -p`.
 - Changes within one tick of the disk's clock, which is a few milliseconds, or 2 seconds on FAT, and
   those on a network disk that goes on showing the old time.
-- Moves from another machine while the folder is watched, since the folders' times aren't used then.
+- Moves in a folder that's watched, where the folders' times aren't used. The watch tells of none
+  that are made from another machine.
 
 Linux doesn't say that what moved is a link. So a symbolic link with a name such as `more`, which
 moves between subfolders during every read for 2 seconds, can be missed in a folder that's watched.

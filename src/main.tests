@@ -1013,6 +1013,14 @@ test "a folder isn't called clean just because its errors are left out" with sce
   })
 }
 
+test "an error that a picked file causes in another is left out" with scenarios {
+  with_folder(() => {
+    write_file("net/provider.domain", provider.replace("level 4", "level 1"))
+    checked = run_command("--once --only provider.domain net")
+    expect (checked.exit_code, checked.stdout) == (1, "not clean: 0 errors\n")
+  })
+}
+
 test "--only hides nothing that couldn't be checked, picked or not" with scenarios {
   path = each("provider.domain", "private/a.domain", "more/east.domain")
   with_folder(() => {
