@@ -169,9 +169,9 @@ So can a file that moves likewise, and whose only fault is that it can't be exam
   `kept changing`, and isn't clean, is only tested. A read is never given up unless the domains
   seemed to change during at least two tries.
 - **Nothing skipped.** A read lists the folder and every subfolder that it finds. It takes in every
-  domain file, nearly right name and link there, unless it's hidden or has gone meanwhile. Any such
-  entry that can't be examined, or subfolder that can't be listed, is an error under its own name.
-  If the top folder can't be listed, that's an error too.
+  domain file, nearly right name and link there, unless it's hidden or has gone meanwhile. With the
+  same exceptions, an entry that can't be examined, or a subfolder that can't be listed, is an error
+  under its own name. If the top folder can't be listed, that's an error too.
 
 The proofs of blame and of broken files assume that the listing names no file twice. None of the
 proofs says that a pass finishes, or that the files fit in memory.
