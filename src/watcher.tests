@@ -163,11 +163,15 @@ table Trick      | moved: Str? {
   move_subfolder | "west"
 }
 
-// Before each look at the disk, it does or undoes its trick if the next of `turns` is true.
+// Before and after each listing, and before each read, it does or undoes its trick if the next of
+// `turns` is true.
 type Juggler { trick: Trick, turns: List<Bool>, is_done: Bool = false }
 
 fn Juggler.take_turn(edit self) {
   if @turns.pop() != true { return }
+
+  // This is a tick of the fake disk's clock. Changes within one leave no trace, as README.md says.
+  _ = tasks.sleep(10ms)
   @is_done = not @is_done
   (from, to) = if @is_done { ("a", "z") } else { ("z", "a") }
   if @trick.moved is some(name) {
@@ -180,12 +184,9 @@ fn Juggler.take_turn(edit self) {
 Juggler is Fs {
   fn list(edit self, at: system.At) -> Fs.list {
     @take_turn()
-    Fs.list(at)
-  }
-
-  fn stat_path(edit self, at: system.At) -> Fs.stat_path {
+    names = Fs.list(at)
     @take_turn()
-    Fs.stat_path(at)
+    names
   }
 
   fn read(edit self, at: system.At, max_bytes: Int) -> Fs.read {
@@ -193,7 +194,7 @@ Juggler is Fs {
     Fs.read(at, max_bytes)
   }
 
-  forward begin, write, list_with_stat, prefetch, mkdir, mkdir_above, rename, remove
+  forward begin, write, list_with_stat, stat_path, prefetch, mkdir, mkdir_above, rename, remove
 }
 
 test "whenever changes are made and undone, a folder that's always faulty isn't called clean" (
