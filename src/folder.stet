@@ -8,8 +8,8 @@ const max_file_bytes = 16 << 20
 const blanks = ascii_set(" \t\r\n")
 
 // What one read found. Each modification time was taken before its file was read or its folder was
-// listed, so a later snapshot has another time if there has been a change since, even one that was
-// undone.
+// listed, so a later snapshot shows a change since then, even one that was undone, within the
+// limits in README.md.
 pub data Snapshot {
   files: List<File> = [],
   file_times: List<(Text, FileTime)> = [],    // of the domain files
@@ -123,17 +123,17 @@ fn Snapshot.fill(edit self, top: Path) {
       :failed(reason) => :unreadable(reason)
       :examined(stat) if stat.kind is :folder => continue
       :examined(stat) if stat.kind is :link => :unreadable(:link)
-      _ if is_domain_file(entry.name) => (:bytes(
-        folder.read(entry.name, max_bytes: max_file_bytes)
-      )) catch e {
-        :unreadable(e.reason)
-      }
+      _ if is_domain_file(entry.name) => read_file(folder, entry.name)
       _ if is_misnamed(entry.name) => :misnamed
       else => continue
     }
 
     @files.push(File { name: entry.name, contents })
   }
+}
+
+fn read_file(folder: io.Folder, name: Str) -> Contents {
+  (:bytes(folder.read(name, max_bytes: max_file_bytes))) catch e { :unreadable(e.reason) }
 }
 
 fn Snapshot.add_time(edit self, entry: Entry) {
