@@ -26,10 +26,25 @@ const east = """
 
 const clean = "clean: 2 domains, 3 associations, 2 services, 5 endpoints\n"
 
+const link_error = "symbolic links aren't followed, so what this leads to isn't checked"
+
+// Runs a scene on a machine whose folder net has just these files, each a name and its text.
+fn with_files(files: [(Str, Str)], scene: fn()) {
+  paths = files.map(((name, _)) => "net/{name}")
+  on_disk = List.filled_by(files.size, at => (paths[at][..], files[at].1.bytes))
+  scenarios.run(main, autostart: false, files: on_disk, scene)
+}
+
 // Runs a scene on a machine whose folder net is clean.
 fn with_folder(scene: fn()) {
-  files: [(Str, [u8])] = [("net/provider.domain", provider), ("net/operators/east.domain", east)]
-  scenarios.run(main, autostart: false, files: files, scene)
+  with_files([("provider.domain", provider), ("operators/east.domain", east)], scene)
+}
+
+// Runs one command on a machine whose folder net has just these files.
+fn run_on(arguments: Str, files: [(Str, Str)]) -> CommandResult {
+  var outcome = CommandResult {}
+  with_files(files, () => { outcome = run_command(arguments) })
+  outcome
 }
 
 // Makes file calls on the simulated machine, as another program there would.
@@ -133,29 +148,25 @@ const repeats_an_id =
   "domain east level 2\nassociation gold service s\n  endpoint 1\n  endpoint 1\n"
 
 test "a space at the end of a name doesn't hide the file" with scenarios {
-  with_folder(() => {
-    expect check_only("", [("east.domain ", repeats_an_id), ("provider.domain", provider)])
-      == CommandResult {
-        exit_code: 1,
-        stdout: "east.domain : {misnamed}\nnot clean: 1 error\n",
-        stderr: "warn: validated files=2 errors=1\n",
-      }
-  })
+  expect run_on("--once net", [("east.domain ", repeats_an_id), ("provider.domain", provider)])
+    == CommandResult {
+      exit_code: 1,
+      stdout: "east.domain : {misnamed}\nnot clean: 1 error\n",
+      stderr: "warn: validated files=2 errors=1\n",
+    }
 }
 
 test "nor do tabs and line breaks, even after a name that's only nearly right" with scenarios {
   names = ["a.domain\r", "b.domain\t", "c.domain \r\n", "d.DOMAIN  ", "sub/e.Domain.txt "]
-  with_folder(() => {
-    expect check_only("", names.map(name => (name, repeats_an_id))).stdout == """
-      a.domain\u{fffd}: {misnamed}
-      b.domain\u{fffd}: {misnamed}
-      c.domain \u{fffd}\u{fffd}: {misnamed}
-      d.DOMAIN  : {misnamed}
-      sub/e.Domain.txt : {misnamed}
-      not clean: 5 errors
+  expect run_on("--once net", names.map(name => (name, repeats_an_id))).stdout == """
+    a.domain\u{fffd}: {misnamed}
+    b.domain\u{fffd}: {misnamed}
+    c.domain \u{fffd}\u{fffd}: {misnamed}
+    d.DOMAIN  : {misnamed}
+    sub/e.Domain.txt : {misnamed}
+    not clean: 5 errors
 
-      """
-  })
+    """
 }
 
 test "a space changes nothing for other files, hidden names and subfolders" with scenarios {
@@ -180,7 +191,7 @@ test "a link with a nearly right name gets only the error for a link" with scena
   with_folder(() => {
     as_operator(() => file_details.make_symlink("provider.domain", "net/more.DOMAIN"))
     expect check_once().stdout == """
-      more.DOMAIN: symbolic links aren't followed, so what this leads to isn't checked
+      more.DOMAIN: {link_error}
       not clean: 1 error
 
       """
@@ -219,7 +230,7 @@ test "a file or a subfolder that can't be read is an error, and so is a link" wi
     })
 
     expect check_once().stdout == """
-      more: symbolic links aren't followed, so what this leads to isn't checked
+      more: {link_error}
       private: can't be read: access is denied
       secret.domain: can't be read: access is denied
       not clean: 3 errors
@@ -268,7 +279,7 @@ table Entry     | path: Str           | error: Str? {
   hidden_folder | ".remote"           | none
   domain        | "a.domain"          | ":1: the level must be a number from 0 to 7"
   misnamed      | "b.domain "         | ": {misnamed}"
-  link          | "more"              | ": symbolic links aren't followed, so what this leads to isn't checked"
+  link          | "more"              | ": {link_error}"
   other         | "notes.txt"         | none
   subfolder     | "sub"               | none
   nested_hidden | "sub/.c.domain.swp" | none
@@ -313,7 +324,7 @@ test "an error on something that's called clean doesn't pass for the summary" wi
   with_folder(() => {
     as_operator(() => file_details.make_symlink("operators", "net/clean"))
     expect check_once().stdout == """
-      ./clean: symbolic links aren't followed, so what this leads to isn't checked
+      ./clean: {link_error}
       not clean: 1 error
 
       """
@@ -642,7 +653,7 @@ fn apply(change: Edit, edit drafts: Map<Text, model.Draft>) {
 
 test "after any batch, the errors are those of the folder as it stands" (batches: Batches)
     with scenarios {
-  scenarios.run(main, autostart: false, files: [("net/README", "")], () => {
+  with_files([("README", "")], () => {
     process = start_watching()
     var drafts = Map<Text, model.Draft>()
     for batch in batches {
@@ -674,7 +685,7 @@ test "with --only, the errors are the model's after any edit" (
 ) with scenarios {
   set_time_limit(120s)
   paths = only.map(each => each.path)
-  scenarios.run(main, autostart: false, files: [("net/README", "")], () => {
+  with_files([("README", "")], () => {
     var drafts = Map<Text, model.Draft>()
     for at, draft in start { apply(:write(Slot.all[at], draft), edit drafts) }
     process = start_command("--only {paths.join(" --only ")} net")
@@ -758,7 +769,7 @@ test "--once reports the folder before an edit or after it, and never a mix" (
   can_watch: Bool,
 ) with scenarios {
   set_time_limit(120s)
-  scenarios.run(main, autostart: false, files: [("net/README", "")], () => {
+  with_files([("README", "")], () => {
     if not can_watch {
       main_host().edit_disk(disk => { disk.max_watches = 0 })
     }
@@ -852,13 +863,6 @@ test "when changes that never paused do stop, the report follows at once" with s
   })
 }
 
-// Runs the program once with these options, on a folder that has just these files.
-fn check_only(options: Str, files: [(Str, Str)]) -> CommandResult {
-  as_operator(() => io.remove_tree("net"))
-  for (name, text) in files { write_file("net/{name}", text) }
-  run_command("--once {options} net")
-}
-
 // A domain that monitors service s from one point to another.
 fn operator(name: Str, level: Int, inside: Str, first: Str, second: Str) -> Text {
   "domain {name} level {level}\nassociation gold service s {inside}\nendpoint {first}\nendpoint {second}"
@@ -876,42 +880,38 @@ const east_on_path = operator("east", 2, "inside provider", "1 at a1", "2 at a2"
 const west_on_path = operator("west", 2, "", "1 at b1", "2 at b2")
 
 test "--only leaves out what a typo causes elsewhere, but the log counts it" with scenarios {
-  with_folder(() => {
-    expect check_only("--only provider.domain", [
-      ("provider.domain", provider_with_path.replace("endpoint 2", "endpont 2")),
-      ("east.domain", east_on_path),
-      ("west.domain", west_on_path),
-    ])
-      == CommandResult {
-        exit_code: 1,
-        stdout: """
-          provider.domain:5: expected `domain`, `path`, `association` or `endpoint`
-          not clean: 1 error
+  expect run_on("--once --only provider.domain net", [
+    ("provider.domain", provider_with_path.replace("endpoint 2", "endpont 2")),
+    ("east.domain", east_on_path),
+    ("west.domain", west_on_path),
+  ])
+    == CommandResult {
+      exit_code: 1,
+      stdout: """
+        provider.domain:5: expected `domain`, `path`, `association` or `endpoint`
+        not clean: 1 error
 
-          """,
-        stderr: "warn: validated files=3 errors=5\n",
-      }
-  })
+        """,
+      stderr: "warn: validated files=3 errors=5\n",
+    }
 }
 
 test "a picked file is checked against the others, and its errors may name them" with scenarios {
-  with_folder(() => {
-    expect check_only("--only west.domain", [
-      ("provider.domain", provider_with_path),
-      ("east.domain", operator("east", 5, "inside provider", "1 at a1", "1 at a2")),
-      ("west.domain", operator("west", 5, "inside provider", "7 at b1", "8192 at b2")),
-    ])
-      == CommandResult {
-        exit_code: 1,
-        stdout: """
-          west.domain:2: level 5 must be below level 4 of the outer association, at provider.domain:3
-          west.domain:4: endpoint ID 8192 is outside 1 to 8191
-          not clean: 2 errors
+  expect run_on("--once --only west.domain net", [
+    ("provider.domain", provider_with_path),
+    ("east.domain", operator("east", 5, "inside provider", "1 at a1", "1 at a2")),
+    ("west.domain", operator("west", 5, "inside provider", "7 at b1", "8192 at b2")),
+  ])
+    == CommandResult {
+      exit_code: 1,
+      stdout: """
+        west.domain:2: level 5 must be below level 4 of the outer association, at provider.domain:3
+        west.domain:4: endpoint ID 8192 is outside 1 to 8191
+        not clean: 2 errors
 
-          """,
-        stderr: "warn: validated files=3 errors=4\n",
-      }
-  })
+        """,
+      stderr: "warn: validated files=3 errors=4\n",
+    }
 }
 
 fn with_id_zero(name: Str) -> Text {
@@ -934,60 +934,52 @@ test "--only compares whole names, and prints each error once and in order" with
   ]
 
   texts = names.map(name => with_id_zero(name))
+  files = List.filled_by(names.size, at => (names[at][..], texts[at][..]))
   errors = picked.words().map(name => "{name}:3: endpoint ID 0 is outside 1 to 8191\n")
-  with_folder(() => {
-    expect check_only(options, List.filled_by(names.size, at => (names[at][..], texts[at][..])))
-      == CommandResult {
-        exit_code: 1,
-        stdout: "{errors.join("")}not clean: {errors.size} errors\n",
-        stderr: "warn: validated files=7 errors=7\n",
-      }
-  })
+  expect run_on("--once {options} net", files) == CommandResult {
+    exit_code: 1,
+    stdout: "{errors.join("")}not clean: {errors.size} errors\n",
+    stderr: "warn: validated files=7 errors=7\n",
+  }
 }
 
 test "a misnamed file in a picked subfolder is reported" with scenarios {
-  with_folder(() => {
-    expect check_only("--only east/", [
-      ("provider.domain", provider_with_path),
-      ("east/a.domain", operator("east", 2, "inside provider", "3 at a1", "3 at a2")),
-      ("east/b.DOMAIN", west_on_path),
-      ("north.domain", with_id_zero("north")),
-    ])
-      == CommandResult {
-        exit_code: 1,
-        stdout: """
-          east/a.domain:4: endpoint ID 3 is already used in this association, on line 3
-          east/b.DOMAIN: {misnamed}
-          not clean: 2 errors
+  expect run_on("--once --only east/ net", [
+    ("provider.domain", provider_with_path),
+    ("east/a.domain", operator("east", 2, "inside provider", "3 at a1", "3 at a2")),
+    ("east/b.DOMAIN", west_on_path),
+    ("north.domain", with_id_zero("north")),
+  ])
+    == CommandResult {
+      exit_code: 1,
+      stdout: """
+        east/a.domain:4: endpoint ID 3 is already used in this association, on line 3
+        east/b.DOMAIN: {misnamed}
+        not clean: 2 errors
 
-          """,
-        stderr: "warn: validated files=4 errors=3\n",
-      }
-  })
+        """,
+      stderr: "warn: validated files=4 errors=3\n",
+    }
 }
 
 test "a name that ends in a space is reported, though it isn't picked" with scenarios {
-  with_folder(() => {
-    expect check_only("--only provider.domain", [
-      ("provider.domain", provider),
-      ("east.domain", repeats_an_id),
-      ("west.domain ", "domain west level 1\n"),
-    ]).stdout == "west.domain : {misnamed}\nnot clean: 1 error\n"
-  })
+  expect run_on("--once --only provider.domain net", [
+    ("provider.domain", provider),
+    ("east.domain", repeats_an_id),
+    ("west.domain ", "domain west level 1\n"),
+  ]).stdout == "west.domain : {misnamed}\nnot clean: 1 error\n"
 }
 
 test "with --only, the summary still counts the whole folder" with scenarios {
-  with_folder(() => {
-    expect check_only("--only east.domain --only north", [
-      ("provider.domain", provider_with_path),
-      ("east.domain", east_on_path),
-      ("west.domain", west_on_path),
-    ])
-      == CommandResult {
-        stdout: "clean: 3 domains, 3 associations, 1 service, 6 endpoints\n",
-        stderr: "info: validated files=3 errors=0\n",
-      }
-  })
+  expect run_on("--once --only east.domain --only north net", [
+    ("provider.domain", provider_with_path),
+    ("east.domain", east_on_path),
+    ("west.domain", west_on_path),
+  ])
+    == CommandResult {
+      stdout: "clean: 3 domains, 3 associations, 1 service, 6 endpoints\n",
+      stderr: "info: validated files=3 errors=0\n",
+    }
 }
 
 test "a PATH that isn't written plainly from the top is a wrong command line" with scenarios {
@@ -1037,7 +1029,7 @@ test "--only hides nothing that couldn't be checked, picked or not" with scenari
 
     expect run_command("--once --only {path} net").stdout == """
       large.domain: isn't checked, since it's larger than 16 MiB
-      more: symbolic links aren't followed, so what this leads to isn't checked
+      more: {link_error}
       private: can't be read: access is denied
       secret.domain: can't be read: access is denied
       west.DOMAIN: {misnamed}
