@@ -1,4 +1,5 @@
-// These tests run the real main on a simulated machine.
+// Runs the real main on a simulated machine. The tests here are of the command as a whole. Those in
+// scenarios/ have a file for each subject, and share the helpers below.
 import file_details
 import io
 import sim
@@ -8,14 +9,14 @@ import server/scenarios {
 }
 import ./model
 
-const provider = """
+pub const provider = """
   domain provider level 4
   association gold service vlan-100
     endpoint 1
     endpoint 2
   """
 
-const east = """
+pub const east = """
   domain east level 2
   association gold service vlan-100 inside provider
     endpoint 1
@@ -24,35 +25,65 @@ const east = """
     endpoint 8191
   """
 
-const clean = "clean: 2 domains, 3 associations, 2 services, 5 endpoints\n"
+pub const repeats_an_id =
+  "domain east level 2\nassociation gold service s\n  endpoint 1\n  endpoint 1\n"
 
-const link_error = "symbolic links aren't followed, so what this leads to isn't checked"
+pub const clean = "clean: 2 domains, 3 associations, 2 services, 5 endpoints\n"
+
+pub const id_is_zero = "provider.domain:5: endpoint ID 0 is outside 1 to 8191\nnot clean: 1 error\n"
+
+pub const provider_is_gone = "operators/east.domain:2: no file that parses has a domain provider that monitors service vlan-100"
+
+pub const misnamed = "isn't checked, since its name doesn't end in `.domain`"
+
+pub const denied = "can't be read: access is denied"
+
+pub const link_error = "symbolic links aren't followed, so what this leads to isn't checked"
 
 // Runs a scene on a machine whose folder net has just these files, each a name and its text.
-fn with_files(files: [(Str, Str)], scene: fn()) {
+pub fn with_files(files: [(Str, Str)], scene: fn()) {
   paths = files.map(((name, _)) => "net/{name}")
   on_disk = List.filled_by(files.size, at => (paths[at][..], files[at].1.bytes))
   scenarios.run(main, autostart: false, files: on_disk, scene)
 }
 
 // Runs a scene on a machine whose folder net is clean.
-fn with_folder(scene: fn()) {
+pub fn with_folder(scene: fn()) {
   with_files([("provider.domain", provider), ("operators/east.domain", east)], scene)
 }
 
 // Runs one command on a machine whose folder net has just these files.
-fn run_on(arguments: Str, files: [(Str, Str)]) -> CommandResult {
+pub fn run_on(arguments: Str, files: [(Str, Str)]) -> CommandResult {
   var outcome = CommandResult {}
   with_files(files, () => { outcome = run_command(arguments) })
   outcome
 }
 
+pub fn check_once() -> CommandResult { run_command("--once net") }
+
 // Makes file calls on the simulated machine, as another program there would.
-fn as_operator(work: fn() fails io.Error) {
+pub fn as_operator(work: fn() fails io.Error) {
   main_host().run_function(() => work() catch e { panic("the operator's change failed: {e}") })
 }
 
-fn check_once() -> CommandResult { run_command("--once net") }
+// Makes these entries of net fail when they're looked up, as a mount that has dropped does.
+pub fn deny(names: [Str]) {
+  main_host().edit_disk(disk => { disk.denied = names.map(name => "net/{name}") })
+}
+
+pub fn start_watching() -> HostProcess {
+  process = start_command("net")
+  wait(1s)
+  process
+}
+
+// Returns what the watcher prints during a change, and in the second after it.
+pub fn printed_after(process: HostProcess, change: fn()) -> Text {
+  before = process.stdout().size
+  change()
+  wait(1s)
+  copy process.stdout()[before..]
+}
 
 test "a clean folder gets a summary, and the pass is logged" with scenarios {
   with_folder(() => {
@@ -96,241 +127,6 @@ test "a file that doesn't parse gets only its parse errors" with scenarios {
   })
 }
 
-test "other files and hidden ones are left out" with scenarios {
-  with_folder(() => {
-    for name in ["README", "a.domain~", ".a.domain", ".git/a.domain", "operators/.#a.domain"] {
-      write_file("net/{name}", "nonsense")
-    }
-
-    expect check_once().stdout == clean
-  })
-}
-
-const misnamed = "isn't checked, since its name doesn't end in `.domain`"
-
-test "a file with a nearly right name gets one error, in the usual order" with scenarios {
-  with_folder(() => {
-    write_file("net/east.DOMAIN", east)
-    write_file("net/north.Domain.TXT", "")
-    write_file("net/sub/west.domain.txt", "not a domain\n")
-    write_file("net/r.domain", "domain r level 1\nassociation a service t\n  endpoint 0\n")
-    as_operator(() => file_details.chmod("net/east.DOMAIN", 0))  // It isn't read.
-    expect check_once() == CommandResult {
-      exit_code: 1,
-      stdout: """
-        east.DOMAIN: {misnamed}
-        north.Domain.TXT: {misnamed}
-        r.domain:3: endpoint ID 0 is outside 1 to 8191
-        sub/west.domain.txt: {misnamed}
-        not clean: 4 errors
-
-        """,
-      stderr: "warn: validated files=6 errors=4\n",
-    }
-  })
-}
-
-test "other endings, hidden names and subfolders aren't nearly right" with scenarios {
-  with_folder(() => {
-    as_operator(() => io.rename("net/operators", "net/old.DOMAIN"))
-    for name in [
-      "old.DOMAIN/notes.txt", "provider.domain.bak", "provider.domain~", ".provider.DOMAIN",
-      ".drafts/a.domain.txt", "domain.txt", "a.domain.txt.txt", "a.domain.txt.d/b", "a.DOMAİN",
-    ] {
-      write_file("net/{name}", provider)
-    }
-
-    expect check_once().stdout == clean
-  })
-}
-
-const repeats_an_id =
-  "domain east level 2\nassociation gold service s\n  endpoint 1\n  endpoint 1\n"
-
-test "a space at the end of a name doesn't hide the file" with scenarios {
-  expect run_on("--once net", [("east.domain ", repeats_an_id), ("provider.domain", provider)])
-    == CommandResult {
-      exit_code: 1,
-      stdout: "east.domain : {misnamed}\nnot clean: 1 error\n",
-      stderr: "warn: validated files=2 errors=1\n",
-    }
-}
-
-test "nor do tabs and line breaks, even after a name that's only nearly right" with scenarios {
-  names = ["a.domain\r", "b.domain\t", "c.domain \r\n", "d.DOMAIN  ", "sub/e.Domain.txt "]
-  expect run_on("--once net", names.map(name => (name, repeats_an_id))).stdout == """
-    a.domain\u{fffd}: {misnamed}
-    b.domain\u{fffd}: {misnamed}
-    c.domain \u{fffd}\u{fffd}: {misnamed}
-    d.DOMAIN  : {misnamed}
-    sub/e.Domain.txt : {misnamed}
-    not clean: 5 errors
-
-    """
-}
-
-test "a space changes nothing for other files, hidden names and subfolders" with scenarios {
-  with_folder(() => {
-    as_operator(() => {
-      io.rename("net/operators", "net/old.domain ")
-      io.rename("net/provider.domain", "net/the provider .domain")
-    })
-
-    for name in [
-      "east.domain.bak ", ".east.domain ", ".old/east.domain ", "east.domain 2", "east.domain .txt",
-      "notes.txt ",
-    ] {
-      write_file("net/{name}", repeats_an_id)
-    }
-
-    expect check_once().stdout == clean
-  })
-}
-
-test "a link with a nearly right name gets only the error for a link" with scenarios {
-  with_folder(() => {
-    as_operator(() => file_details.make_symlink("provider.domain", "net/more.DOMAIN"))
-    expect check_once().stdout == """
-      more.DOMAIN: {link_error}
-      not clean: 1 error
-
-      """
-  })
-}
-
-test "a domain file is found however deep it is, and whatever its folder is called" with scenarios {
-  name = each("a/b/c/d/e/f/g/h.domain", "v1.2/a.domain", "old.domain/a.domain", "my site/é.domain")
-  with_folder(() => {
-    write_file("net/{name}", "domain west level 1\nassociation gold service s\nendpoint 0")
-    expect check_once().stdout
-      == "{name}:3: endpoint ID 0 is outside 1 to 8191\nnot clean: 1 error\n"
-  })
-}
-
-test "a hidden folder or link isn't an error, even if it can't be read" with scenarios {
-  with_folder(() => {
-    write_file("net/.private/a.domain", "nonsense")
-    as_operator(() => {
-      file_details.chmod("net/.private", 0)
-      file_details.make_symlink("nowhere", "net/.#provider.domain")
-    })
-
-    expect check_once().stdout == clean
-  })
-}
-
-test "a file or a subfolder that can't be read is an error, and so is a link" with scenarios {
-  with_folder(() => {
-    write_file("net/secret.domain", "domain secret level 1")
-    write_file("net/private/a.domain", "domain private level 1")
-    as_operator(() => {
-      file_details.chmod("net/secret.domain", 0)
-      file_details.chmod("net/private", 0)
-      file_details.make_symlink("operators", "net/more")
-    })
-
-    expect check_once().stdout == """
-      more: {link_error}
-      private: can't be read: access is denied
-      secret.domain: can't be read: access is denied
-      not clean: 3 errors
-
-      """
-  })
-}
-
-const denied = "can't be read: access is denied"
-
-// Makes these entries of net fail when they're looked up, as a mount that has dropped does.
-fn deny(names: [Str]) {
-  main_host().edit_disk(disk => { disk.denied = names.map(name => "net/{name}") })
-}
-
-test "a hidden entry that can't be examined hides no error, and isn't one" with scenarios {
-  name = each(".remote", "operators/.remote")
-  with_folder(() => {
-    write_file("net/{name}/a.domain", "nonsense")
-    write_file("net/provider.domain", "{provider}\nendpoint 0")
-    deny([name])
-    expect check_once().stdout == id_is_zero
-    write_file("net/provider.domain", provider)
-    expect check_once().stdout == clean
-  })
-}
-
-test "any other entry that can't be examined is an error of its own, for everyone" with scenarios {
-  options = each("", "--only provider.domain")
-  with_folder(() => {
-    write_file("net/notes.txt", "")
-    write_file("net/provider.domain", "{provider}\nendpoint 0")
-    deny(["notes.txt"])
-    expect run_command("--once {options} net").stdout == """
-      notes.txt: {denied}
-      provider.domain:5: endpoint ID 0 is outside 1 to 8191
-      not clean: 2 errors
-
-      """
-  })
-}
-
-// An entry of each kind, in the order of a report. `error` is what it gets if it can be examined.
-table Entry     | path: Str           | error: Str? {
-  hidden_file   | ".a.domain"         | none
-  hidden_folder | ".remote"           | none
-  domain        | "a.domain"          | ":1: the level must be a number from 0 to 7"
-  misnamed      | "b.domain "         | ": {misnamed}"
-  link          | "more"              | ": {link_error}"
-  other         | "notes.txt"         | none
-  subfolder     | "sub"               | none
-  nested_hidden | "sub/.c.domain.swp" | none
-  nested_domain | "sub/c.domain"      | ":1: the level must be a number from 0 to 7"
-  nested_folder | "sub/deep"          | none
-  deep_misnamed | "sub/deep/d.DOMAIN" | ": {misnamed}"
-  last_domain   | "z.domain"          | ":1: the level must be a number from 0 to 7"
-}
-
-test "whichever entries can't be examined, all the others are checked" (failing: List<Entry>)
-    with scenarios {
-  var expected = List<Text>()
-  for entry in Entry.all {
-    is_below_failing = failing.any(above => entry.path.starts_with("{above.path}/"))
-    if is_below_failing or entry is :hidden_file | :hidden_folder | :nested_hidden { continue }
-    error = if failing.has(entry) { ": {denied}" } else { entry.error else continue }
-    expected.push("{entry.path}{error}\n")
-  }
-
-  with_folder(() => {
-    for entry in Entry.all {
-      match entry {
-        :link => as_operator(() => file_details.make_symlink("sub", "net/{entry.path}"))
-        :hidden_folder | :subfolder | :nested_folder => write_file("net/{entry.path}/README", "")
-        else => write_file("net/{entry.path}", "domain faulty level 8")
-      }
-    }
-
-    deny(failing.map(entry => entry.path))
-    expect check_once().stdout == "{expected.join("")}not clean: {expected.size} errors\n"
-  })
-}
-
-test "a file's name can't forge a line of the report" with scenarios {
-  with_folder(() => {
-    write_file("net/a\nclean.domain", "")
-    expect check_once().stdout.lines().size == 2
-  })
-}
-
-test "an error on something that's called clean doesn't pass for the summary" with scenarios {
-  with_folder(() => {
-    as_operator(() => file_details.make_symlink("operators", "net/clean"))
-    expect check_once().stdout == """
-      ./clean: {link_error}
-      not clean: 1 error
-
-      """
-  })
-}
-
 test "a folder that isn't there is refused" with scenarios {
   with_folder(() => {
     expect run_command("nte")
@@ -347,24 +143,6 @@ test "a report that can't be printed ends the program" with scenarios {
     expect process.wait_for_exit(1m) == 2
   })
 }
-
-fn start_watching() -> HostProcess {
-  process = start_command("net")
-  wait(1s)
-  process
-}
-
-// Returns what the watcher prints during a change, and in the second after it.
-fn printed_after(process: HostProcess, change: fn()) -> Text {
-  before = process.stdout().size
-  change()
-  wait(1s)
-  copy process.stdout()[before..]
-}
-
-const provider_is_gone = "operators/east.domain:2: no file that parses has a domain provider that monitors service vlan-100"
-
-const id_is_zero = "provider.domain:5: endpoint ID 0 is outside 1 to 8191\nnot clean: 1 error\n"
 
 test "each change gets one report and one log line, and a quiet folder gets none" with scenarios {
   with_folder(() => {
