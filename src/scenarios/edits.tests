@@ -1,7 +1,7 @@
 // Edits that generated tests make to the folder.
 import io
 import server/scenarios { remove_file, write_file }
-import ../main { as_operator, misnamed }
+import ../main { as_operator }
 import ../model
 
 pub table Slot | path: Str {
