@@ -1,11 +1,19 @@
-import ./folder { File }
-import ./report
+import ./report { errors_in, report_on }
 
-// The lines of the report on these files, each of which is a name and its text.
-fn report_on(files: [(Str, Str)]) -> List<Text> {
-  found = report.validate(files.map(((name, text)) => File { name, contents: :bytes(text.bytes) }))
-  text = found.text()
-  text.lines().map(line => copy line)
+// A domain whose associations on service s are each given as the two points of its endpoints.
+fn domain_with(heading: Str, associations: [Str], inside: Str = "") -> Text {
+  var text = "domain {heading}\n"
+  for number, ends in associations {
+    text.add("association m{number} service s {inside}\n")
+    for at, point in ends.words().list() { text.add("endpoint {at + 1} at {point}\n") }
+  }
+
+  text
+}
+
+// The errors in these texts, beside one that has a path through the points 0 to 5.
+fn errors_on_path(texts: [Str]) -> List<Text> {
+  errors_in(texts + ["domain z level 0\npath s 0 1 2 3 4 5"])
 }
 
 test "operators may be side by side at one level, and meet at a point" {
@@ -266,29 +274,12 @@ test "`inside` has to be true of the hops, once the whole outer domain is placed
   ]
 }
 
-// A domain whose associations on service s are each given as the two points of its endpoints.
-fn domain_with(heading: Str, associations: [Str], inside: Str = "") -> Text {
-  var text = "domain {heading}\n"
-  for number, ends in associations {
-    text.add("association m{number} service s {inside}\n")
-    for at, point in ends.words().list() { text.add("endpoint {at + 1} at {point}\n") }
-  }
-
-  text
-}
-
-// The errors in files called a, b and c, beside one that has a path through the points 0 to 5.
-fn errors_in(texts: [Text]) -> List<Text> {
-  files = List.filled_by(texts.size, at => (["a", "b", "c"][at], texts[at][..]))
-  var lines = report_on(files + [("z", "domain z level 0\npath s 0 1 2 3 4 5")])
-  _ = lines.pop()
-  lines
-}
-
 test "two associations with the same hops need only differ in level" {
   (one, other) = (each(0..8), each(0..8))
-  errors =
-    errors_in([domain_with("a level {one}", ["1 3"]), domain_with("b level {other}", ["3 2 1"])])
+  errors = errors_on_path([
+    domain_with("a level {one}", ["1 3"]),
+    domain_with("b level {other}", ["3 2 1"]),
+  ])
   expect errors
     == if one == other {
       ["b:2: service s is already monitored at level {one}, by a:2"]
@@ -299,7 +290,7 @@ test "two associations with the same hops need only differ in level" {
 
 test "two outer associations that meet don't cover one that runs through both" {
   outer = domain_with("a level 5", ["0 2", "2 4"])
-  expect errors_in([outer, domain_with("b level 1", ["1 3"], "inside a")])
+  expect errors_on_path([outer, domain_with("b level 1", ["1 3"], "inside a")])
     == ["b:2: crosses the association at a:2", "b:2: isn't within any association of domain a"]
 }
 
@@ -307,7 +298,7 @@ test "an association gets each error once, with the first other that causes it" 
   a = domain_with("a level 3", ["0 2", "2 4"])
   b = domain_with("b level 3", ["1 3"], "inside nobody")
   c = domain_with("c level 1", ["0 3", "0 5"])
-  expect errors_in([a, b, c]).filter(error => error.starts_with("b")) == [
+  expect errors_on_path([a, b, c]).filter(error => error.starts_with("b")) == [
     "b:2: crosses the association at a:2",
     "b:2: service s is already monitored at level 3, by a:2",
     "b:2: level 3 must be below level 1 of the outer association, at c:2",
@@ -316,7 +307,10 @@ test "an association gets each error once, with the first other that causes it" 
 }
 
 test "`inside` is checked for its level even where the association isn't placed" {
-  expect errors_in([domain_with("a level 1", ["0 1"]), domain_with("b level 2", ["3"], "inside a")])
+  expect errors_on_path([
+    domain_with("a level 1", ["0 1"]),
+    domain_with("b level 2", ["3"], "inside a"),
+  ])
     == [
       "b:2: association needs endpoints at two different points",
       "b:2: level 2 must be below level 1 of the outer association, at a:2",
@@ -324,12 +318,12 @@ test "`inside` is checked for its level even where the association isn't placed"
 }
 
 test "an association that's inside its own domain gets only the error on its level" {
-  expect errors_in([domain_with("a level 1", ["0 1"], "inside a")])
+  expect errors_on_path([domain_with("a level 1", ["0 1"], "inside a")])
     == ["a:2: level 1 must be below level 1 of the outer association, at a:2"]
 }
 
 test "an outer association that isn't placed may be the one that was meant" {
   inner = domain_with("b level 1", ["3 4"], "inside a")
-  expect errors_in([domain_with("a level 5", ["0 1", "3"]), inner])
+  expect errors_on_path([domain_with("a level 5", ["0 1", "3"]), inner])
     == ["a:5: association needs endpoints at two different points"]
 }

@@ -1,14 +1,4 @@
-import ./folder { File }
-import ./report
-
-// The errors in files called a, b and c, which have these texts.
-fn errors_in(texts: [Str]) -> List<Text> {
-  files = List.filled_by(texts.size, at => {
-    File { name: ["a", "b", "c"][at], contents: :bytes(texts[at].bytes) }
-  })
-
-  report.validate(files).problems.map(problem => problem.text())
-}
+import ./report { errors_in }
 
 // The errors of an association on line 3 that has these endpoints.
 fn errors_for(endpoints: [Str]) -> List<Text> {

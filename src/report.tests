@@ -2,9 +2,16 @@ import tasks
 import ./model
 
 // The lines of the report on these files, each of which is a name and its text.
-fn report_on(files: [(Str, Str)]) -> List<Text> {
+pub fn report_on(files: [(Str, Str)]) -> List<Text> {
   text = validate(files.map(((name, text)) => File { name, contents: :bytes(text.bytes) })).text()
   text.lines().map(line => copy line)
+}
+
+// The errors in files called a, b, c and d, which have these texts.
+pub fn errors_in(texts: [Str]) -> List<Text> {
+  var lines = report_on(List.filled_by(texts.size, at => (["a", "b", "c", "d"][at], texts[at])))
+  _ = lines.pop()
+  lines
 }
 
 test "an empty folder is clean" {
