@@ -28,29 +28,50 @@ fn check_once() -> Text { report.validate(read_once("net")).text() }
 
 const gave_up = ".: kept changing while it was read, so it isn't checked\nnot clean: 1 error\n"
 
+// The moments of a read of the folder at which a test can step in.
+type Step = before_list(system.At) | after_list | before_read(system.At)
+
+port Meddler {
+  meddle(step: Step) within forever -> done
+}
+
+// Wraps the disk, and gives the meddler a turn at each step.
+type MeddledDisk {}
+
+MeddledDisk is Fs {
+  fn list(self, at: system.At) -> Fs.list {
+    give_turn(:before_list(at))
+    names = Fs.list(at)
+    give_turn(:after_list)
+    names
+  }
+
+  fn read(self, at: system.At, max_bytes: Int) -> Fs.read {
+    give_turn(:before_read(at))
+    Fs.read(at, max_bytes)
+  }
+
+  forward begin, write, list_with_stat, stat_path, prefetch, mkdir, mkdir_above, rename, remove
+}
+
+fn give_turn(step: Step) { expect Meddler.meddle(step) is :done }
+
+fn as_operator(change: fn() fails io.Error) {
+  change() catch e { panic("the operator's change failed: {e}") }
+}
+
 // An operator who keeps the file `name` out of every listing. Just before its subfolder is listed,
 // they save notes.txt, and then move the file to the other subfolder.
 type Dodger { name: Text }
 
-Dodger is Fs {
-  fn list(self, at: system.At) -> Fs.list {
-    if Fs.list(at) is :ok(names) and names.has(@name) {
-      dodge(@name) catch e { panic("the operator's change failed: {e}") }
+Dodger is Meddler {
+  fn meddle(self, step: Step) -> Meddler.meddle {
+    if step is :before_list(at) and Fs.list(at) is :ok(names) and names.has(@name) {
+      as_operator(() => dodge(@name))
     }
 
-    Fs.list(at)
+    :done
   }
-
-  forward begin,
-    read,
-    write,
-    list_with_stat,
-    stat_path,
-    prefetch,
-    mkdir,
-    mkdir_above,
-    rename,
-    remove
 }
 
 fn dodge(name: Str) {
@@ -90,7 +111,7 @@ test "a faulty file that dodges both reads isn't missed, though word of another 
   name = each("west.domain", "west.DOMAIN", "west.domain.txt", "west.domain ")
   Fs.files["net/a/{name}"] = copy "domain west level 8".bytes
   Fs.folders["net/b"] = true
-  with Fs = Dodger { name }, Watch = SlowWatch {} {
+  with Meddler = Dodger { name }, Fs = MeddledDisk {}, Watch = SlowWatch {} {
     expect folder.read("net").files.is_empty()
     expect check_once() == gave_up
   }
@@ -102,7 +123,7 @@ test "with no watch, a faulty file that dodges both reads isn't missed"
   Fs.files["net/a/{name}"] = copy "domain west level 8".bytes
   Fs.folders["net/b"] = true
   Fs.max_watches = 0
-  with Fs = Dodger { name } { expect check_once() == gave_up }
+  with Meddler = Dodger { name }, Fs = MeddledDisk {} { expect check_once() == gave_up }
 }
 
 // Gives net/a.domain and net/z.domain each a second name, outside net. The first is faulty.
@@ -124,35 +145,20 @@ fn pass_fault(from: Str, to: Str) {
 // An operator who makes each of those files sound just before it's read.
 type Mender {}
 
-Mender is Fs {
-  fn read(self, at: system.At, max_bytes: Int) -> Fs.read {
-    (from, to) = if at is :below(_, name) and name == "a.domain".bytes {
-      ("a", "z")
-    } else {
-      ("z", "a")
-    }
-
-    pass_fault(from, to) catch e { panic("the operator's change failed: {e}") }
-    Fs.read(at, max_bytes)
+Mender is Meddler {
+  fn meddle(self, step: Step) -> Meddler.meddle {
+    :before_read(at) = step else return :done
+    is_first = at is :below(_, name) and name == "a.domain".bytes
+    as_operator(() => if is_first { pass_fault("a", "z") } else { pass_fault("z", "a") })
+    :done
   }
-
-  forward begin,
-    write,
-    list,
-    list_with_stat,
-    stat_path,
-    prefetch,
-    mkdir,
-    mkdir_above,
-    rename,
-    remove
 }
 
 test "a fault that's passed between files through hard links isn't missed"
     with Fs, Disk, FileInfo, FileControl, Disks = FakeDisk.new(), Watch = FakeWatch.new() {
   Fs.max_watches = each(none, 0)
   make_linked_files()
-  with Fs = Mender {} { expect check_once() == gave_up }
+  with Meddler = Mender {}, Fs = MeddledDisk {} { expect check_once() == gave_up }
 }
 
 // Changes that can be undone, so that two reads may agree though neither is right.
@@ -167,34 +173,23 @@ table Trick      | moved: Str? {
 // `turns` is true.
 type Juggler { trick: Trick, turns: List<Bool>, is_done: Bool = false }
 
-fn Juggler.take_turn(edit self) {
-  if @turns.pop() != true { return }
+Juggler is Meddler {
+  fn meddle(edit self, _step: Step) -> Meddler.meddle {
+    if @turns.pop() != true { return :done }
 
-  // This is a tick of the fake disk's clock. Changes within one leave no trace, as README.md says.
-  _ = tasks.sleep(10ms)
-  @is_done = not @is_done
-  (from, to) = if @is_done { ("a", "z") } else { ("z", "a") }
-  if @trick.moved is some(name) {
-    expect Fs.rename(:path("net/sub/{from}/{name}"), :path("net/sub/{to}/{name}")) == :done
-  } else {
-    pass_fault(from, to) catch e { panic("the operator's change failed: {e}") }
+    // This is a tick of the fake disk's clock. As README.md says, changes within one leave no
+    // trace.
+    _ = tasks.sleep(10ms)
+    @is_done = not @is_done
+    (from, to) = if @is_done { ("a", "z") } else { ("z", "a") }
+    if @trick.moved is some(name) {
+      expect Fs.rename(:path("net/sub/{from}/{name}"), :path("net/sub/{to}/{name}")) == :done
+    } else {
+      as_operator(() => pass_fault(from, to))
+    }
+
+    :done
   }
-}
-
-Juggler is Fs {
-  fn list(edit self, at: system.At) -> Fs.list {
-    @take_turn()
-    names = Fs.list(at)
-    @take_turn()
-    names
-  }
-
-  fn read(edit self, at: system.At, max_bytes: Int) -> Fs.read {
-    @take_turn()
-    Fs.read(at, max_bytes)
-  }
-
-  forward begin, write, list_with_stat, stat_path, prefetch, mkdir, mkdir_above, rename, remove
 }
 
 test "whenever changes are made and undone, a folder that's always faulty isn't called clean" (
@@ -212,7 +207,7 @@ test "whenever changes are made and undone, a folder that's always faulty isn't 
     :move_subfolder => Fs.write_file("net/sub/a/west/a.domain", faulty)
   }
 
-  with Fs = Juggler { trick, turns: copy turns[..] } {
+  with Meddler = Juggler { trick, turns: copy turns[..] }, Fs = MeddledDisk {} {
     expect check_once().lines().last()?.starts_with("not clean: ") == true
   }
 }
@@ -233,22 +228,11 @@ const sound = "domain east level 1"
 // Makes its change before each file is read. A write goes through a hard link.
 type Fidgeter { fidget: Fidget }
 
-Fidgeter is Fs {
-  fn read(self, at: system.At, max_bytes: Int) -> Fs.read {
-    @fidget.make() catch e { panic("the operator's change failed: {e}") }
-    Fs.read(at, max_bytes)
+Fidgeter is Meddler {
+  fn meddle(self, step: Step) -> Meddler.meddle {
+    if step is :before_read(_) { as_operator(() => @fidget.make()) }
+    :done
   }
-
-  forward begin,
-    write,
-    list,
-    list_with_stat,
-    stat_path,
-    prefetch,
-    mkdir,
-    mkdir_above,
-    rename,
-    remove
 }
 
 fn Fidget.make(self) {
@@ -277,7 +261,7 @@ test "a domain file's time counts, and with no watch so does a folder's, but no 
   counts = if can_watch { fidget.counts } else { fidget.counts_with_no_watch }
   at_rest = check_once()
   expect at_rest.starts_with("b.DOMAIN: ")
-  with Fs = Fidgeter { fidget } {
+  with Meddler = Fidgeter { fidget }, Fs = MeddledDisk {} {
     expect check_once() == if counts { gave_up } else { at_rest }
   }
 }
@@ -285,22 +269,11 @@ test "a domain file's time counts, and with no watch so does a folder's, but no 
 // Takes this long to read each file.
 type SlowDisk { delay: Duration }
 
-SlowDisk is Fs {
-  fn read(self, at: system.At, max_bytes: Int) -> Fs.read {
-    _ = tasks.sleep(@delay)
-    Fs.read(at, max_bytes)
+SlowDisk is Meddler {
+  fn meddle(self, step: Step) -> Meddler.meddle {
+    if step is :before_read(_) { _ = tasks.sleep(@delay) }
+    :done
   }
-
-  forward begin,
-    write,
-    list,
-    list_with_stat,
-    stat_path,
-    prefetch,
-    mkdir,
-    mkdir_above,
-    rename,
-    remove
 }
 
 // Adds comments to a file, one every 50 ms, so that it's sound throughout.
@@ -331,7 +304,7 @@ test "however slow the disk, and whenever one save comes, a sound folder is call
   if not can_watch { Fs.max_watches = 0 }
   Fs.write_file("net/a.domain", "{sound}\n")
   file_details.make_hard_link("net/a.domain", "link")
-  with Fs = SlowDisk { delay: Duration.from_ms(delay) } {
+  with Meddler = SlowDisk { delay: Duration.from_ms(delay) }, Fs = MeddledDisk {} {
     (first_report, _) = tasks.all(
       () => if is_once { check_once() } else { first_report_of_watcher() },
       () => {
@@ -349,7 +322,7 @@ test "however slow the disk, changes that never pause end in a report"
   delay = each(60ms, 700ms, 5s)  // No read fits between two of the writes.
   Fs.max_watches = each(none, 0)
   Fs.write_file("net/a.domain", "{sound}\n")
-  with Fs = SlowDisk { delay } {
+  with Meddler = SlowDisk { delay }, Fs = MeddledDisk {} {
     start = Clock.monotonic()
     (took, _) = tasks.all(
       () => {
