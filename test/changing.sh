@@ -1,7 +1,8 @@
 #!/bin/sh
-# Runs the built program, $PROGRAM, on folders that are faulty at every moment, and that change in
-# ways which no watch tells of. It runs in an empty folder.
+# Runs the built program, $PROGRAM, on folders that are faulty at every moment, and that change
+# while they're read. It runs in an empty folder.
 set -eu
+. "$(dirname "$0")/helpers.sh"
 
 mkdir -p net/a net/z
 for number in $(seq 1000); do
@@ -14,16 +15,14 @@ trap 'kill $operator 2> /dev/null || true' EXIT
 
 # check FILES: validates net with at most this many open files. Eight are too few for a watch.
 check() {
-  code=0
-  (ulimit -n "$1"; exec "$PROGRAM" --once net) > out 2> log || code=$?
+  (ulimit -n "$1"; exec "$PROGRAM" --once net) > out 2> log
 }
 
 # expect_faulty FILES: checks net for five seconds, while the operator changes it.
 expect_faulty() {
   end=$(($(date +%s) + 5))
   while [ "$(date +%s)" -lt "$end" ]; do
-    check "$1"
-    if [ "$code" != 1 ]; then cat out; exit 1; fi
+    expect_exit 1 check "$1" || { cat out; exit 1; }
   done
   kill $operator
   wait $operator || true
@@ -52,3 +51,13 @@ echo 'domain w level 8' > net/a/w.domain
 timeout 60 sh -c 'while mv net/a/w.domain net/z && mv net/z/w.domain net/a; do :; done' &
 operator=$!
 expect_faulty 8
+
+# With a watch too, a faulty file that's moved during the read never lets a run pass.
+mkdir -p moving/sub
+for number in $(seq 1000); do echo "domain d$number level 1" > "moving/$number.domain"; done
+echo 'domain west level 8' > moving/west.domain
+timeout 3 sh -c 'cd moving; while mv west.domain sub && mv sub/west.domain .; do :; done' &
+for _ in $(seq 20); do
+  expect_exit 1 "$PROGRAM" --once moving > out 2> log
+done
+wait

@@ -2,6 +2,7 @@
 # Runs the built program, $PROGRAM, on a large folder: 4,094 services, each nested through all eight
 # levels, and 100 associations that use every endpoint ID. It runs in an empty folder.
 set -eu
+. "$(dirname "$0")/helpers.sh"
 
 mkdir net
 awk 'BEGIN {
@@ -30,21 +31,15 @@ echo 'clean: 4,097 domains, 32,852 associations, 4,194 services, 950,108 endpoin
 
 # Every endpoint of the wide domain but one in each association is now an error.
 sed -i 's/^endpoint .*/endpoint 1/' net/wide.domain
-code=0
-timeout 60 "$PROGRAM" --once net > out || code=$?
-test "$code" = 1
+expect_exit 1 timeout 60 "$PROGRAM" --once net > out
 test "$(wc -l < out)" = 819001
 test "$(tail -n 1 out)" = 'not clean: 819,000 errors'
 
 # 20,000 paths for --only mustn't be gone through for each of those errors.
 others=$(seq -f '--only w%.0f.domain' 10001 30000)
-code=0
-timeout 20 "$PROGRAM" --once $others --only wide.domain net > picked || code=$?
-test "$code" = 1
+expect_exit 1 timeout 20 "$PROGRAM" --once $others --only wide.domain net > picked
 cmp out picked
-code=0
-timeout 20 "$PROGRAM" --once $others net > picked || code=$?
-test "$code" = 1
+expect_exit 1 timeout 20 "$PROGRAM" --once $others net > picked
 echo 'not clean: 0 errors' | diff - picked
 
 # A domain's name is 8 MB long, and mustn't be gone through again for each of its associations.
@@ -70,9 +65,7 @@ echo 'clean: 1 domain, 0 associations, 0 services, 0 endpoints' | diff - out
 # The larger file is sparse. There isn't the time to read it, or the memory to hold it.
 for size in 16777217 1T; do
   truncate -s "$size" big/big.domain
-  code=0
-  timeout 20 "$PROGRAM" --once big > out || code=$?
-  test "$code" = 1
+  expect_exit 1 timeout 20 "$PROGRAM" --once big > out
   printf '%s\n' "big.domain: isn't checked, since it's larger than 16 MiB" 'not clean: 1 error' |
     diff - out
 done

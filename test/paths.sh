@@ -1,6 +1,7 @@
 #!/bin/sh
 # Runs the built program, $PROGRAM, on large folders with paths. It runs in an empty folder.
 set -eu
+. "$(dirname "$0")/helpers.sh"
 
 # 4,000 services, each with 20 points, a provider, and nine operators side by side.
 mkdir net
@@ -51,9 +52,7 @@ echo 'clean: 2 domains, 300,000 associations, 1 service, 600,000 endpoints' | di
 rm one/outer.domain
 sed -i 's/ inside outer//; s/^endpoint 1 at .*/endpoint 1 at 0/' one/inner.domain
 printf 'domain paths level 0\npath s %s\n' "$(seq -s ' ' 0 200000)" > one/paths.domain
-code=0
-timeout 60 "$PROGRAM" --once one > out || code=$?
-test "$code" = 1
+expect_exit 1 timeout 60 "$PROGRAM" --once one > out
 test "$(grep -c 'already monitored at level 2, by inner.domain:2$' out)" = 199999
 test "$(tail -n 1 out)" = 'not clean: 199,999 errors'
 
