@@ -125,7 +125,7 @@ test "a file that doesn't parse gets only its parse errors" with scenarios {
 
 test "a folder that isn't there is refused" with scenarios {
   with_folder(() => {
-    expect run_command("nte")
+    expect run_command(each("nte", "--once nte"))
       == CommandResult { exit_code: 2, stderr: "mawatch: \"nte\": no such file or folder\n" }
     expect run_command("net/provider.domain").exit_code == 2
     expect run_command("").exit_code == 2

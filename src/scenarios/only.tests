@@ -126,6 +126,22 @@ test "a name that ends in a space is reported, though it isn't picked" with scen
   ]).stdout == "west.domain : {misnamed}\nnot clean: 1 error\n"
 }
 
+test "a PATH may begin with a dash, and an error that isn't picked can't pass for the summary"
+    with scenarios {
+  checked = run_on("--once --only=-east net", [
+    ("-east/a.domain", "domain a level 9\n"),
+    ("clean: b.DOMAIN", ""),
+    ("west.domain", "domain w level 9\n"),
+  ])
+  expect checked.exit_code == 1
+  expect checked.stdout == """
+    -east/a.domain:1: the level must be a number from 0 to 7
+    ./clean: b.DOMAIN: isn't checked, since its name doesn't end in `.domain`
+    not clean: 2 errors
+
+    """
+}
+
 test "with --only, the summary still counts the whole folder" with scenarios {
   expect run_on("--once --only east.domain --only north net", [
     ("provider.domain", provider_with_path),
