@@ -10,7 +10,8 @@ import ./finder { relates }
 import ./folder { File }
 import ./grammar { Line }
 import ./hops { covers, is_all_on, is_on, is_placed, path_of, share_a_hop }
-import ./levels { Layer, as_layer, layers_of }
+import ./layers { Layer, as_layer, layers_are_associations, layers_of }
+import ./levels
 import ./nesting
 import ./placing { Route, as_route, routes_of }
 import ./problems { Cause, Problem }

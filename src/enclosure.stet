@@ -2,7 +2,7 @@
 // association.
 import ./domains { Domain }
 import ./finder { Finder, relates }
-import ./levels { Layer, layers_of }
+import ./layers { Layer, layers_of, list_layers }
 import ./placing { Paths }
 import ./problems { Problem }
 
@@ -89,7 +89,7 @@ fn layers_by_domain(domains: [Domain], paths: Paths) -> Map<Text, List<Layer>> {
     spec own = layers_of(domains[at..at + 1], paths.routes)
     prove layers_of(domains[..at + 1], paths.routes) == layers_of(domains[..at], paths.routes) + own
     prove every layer in own { layer.domain == domain.name }
-    by_name.get_or_insert(domain.name, []).append(levels.list_layers(domains[at..at + 1], paths))
+    by_name.get_or_insert(domain.name, []).append(list_layers(domains[at..at + 1], paths))
   }
 
   by_name

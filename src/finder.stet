@@ -1,6 +1,6 @@
 // Finds the first association that has a given relation to another, on the same service.
 import ./extent_tree { Entry, Tree }
-import ./levels { Layer }
+import ./layers { Layer }
 import ./spans { Relation }
 
 // Both are placed on one service, and the relation holds.

@@ -1,61 +1,10 @@
 // The rules on levels that don't compare hops. No two associations share a level on a service with
 // no path, and on any service, each that says it's inside another has the lower level.
-import ./domains { Association, Domain, Level, Place }
-import ./placing { Paths, Placement, Route, placement_of }
+import ./domains { Association, Domain }
+import ./layers { Layer, as_layer, layer_of, layers_of }
+import ./placing { Paths }
 import ./problems { Cause, Problem }
 import ./repeats
-import ./spans { Extent }
-
-// An association, with what it takes from its domain and its service's path. The names are
-// borrowed, since a domain's may be long and have many associations.
-pub data Layer {
-  place: Place,
-  domain: Str,
-  level: Level,
-  service: Str,
-  inside: Str?,
-  placement: Placement,
-}
-
-pub fn Layer.extent(self) -> Extent? {
-  if @placement is :placed(span) { Extent { level: @level, span } } else { none }
-}
-
-pub fn Layer.problem(self, take cause: Cause) -> Problem {
-  Problem { file: @place.file, line: @place.line, cause }
-}
-
-fn layer_of(domain: Domain, association: Association, paths: Paths) -> Layer {
-  from domain, association
-
-  Layer {
-    place: Place { file: domain.place.file, line: association.line },
-    domain: domain.name,
-    level: domain.level,
-    service: association.service,
-    inside: association.inside,
-    placement: paths.place(association),
-  }
-}
-
-// The claims have their own copy of `layer_of`, so that a slip in it can't change them too.
-pub spec fn as_layer(domain: Domain, association: Association, routes: [Route]) -> Layer {
-  Association { line, service, inside, .. } = association
-  place = Place { file: domain.place.file, line }
-  placement = placement_of(association, routes)
-  Layer { place, domain: domain.name, level: domain.level, service, inside, placement }
-}
-
-pub spec fn layers_of(domains: [Domain], routes: [Route]) -> [Layer] {
-  domains.flat_map(domain => domain.associations.map(each => as_layer(domain, each, routes)))
-}
-
-pub fn list_layers(domains: [Domain], paths: Paths) -> List<Layer> {
-  from domains
-  claim result == layers_of(domains, paths.routes)
-
-  domains.flat_map(domain => domain.associations.map(each => layer_of(domain, each, paths)))
-}
 
 pub spec fn increase_strictly(layers: [Layer]) -> Bool {
   have_no_ties(layers) and every inner in layers { is_nested_properly(inner, layers) }

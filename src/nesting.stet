@@ -3,7 +3,8 @@
 part proofs/nesting
 
 import ./finder { Finder, relates }
-import ./levels { Layer, Outers }
+import ./layers { Layer }
+import ./levels { Outers }
 import ./problems { Cause, Problem }
 
 // If the two share a hop, their levels differ and the higher covers the lower.

@@ -1,14 +1,13 @@
 // Applies the rules that compare the paths and associations of a service, across all the files.
 import ./domains { Domain }
 import ./enclosure
-import ./levels { Layer }
+import ./layers { Layer, layers_of, list_layers }
+import ./levels
 import ./nesting
 import ./placing { Paths, routes_of }
 import ./problems { Problem }
 
-pub spec fn layers_in(domains: [Domain]) -> [Layer] {
-  levels.layers_of(domains, routes_of(domains))
-}
+pub spec fn layers_in(domains: [Domain]) -> [Layer] { layers_of(domains, routes_of(domains)) }
 
 pub spec fn are_kept(domains: [Domain]) -> Bool {
   opaque
@@ -38,7 +37,7 @@ pub fn check(domains: [Domain]) -> List<Problem> {
   }
 
   paths = Paths.of(domains)
-  layers = levels.list_layers(domains, paths)
+  layers = list_layers(domains, paths)
   outers = levels.by_domain_and_service(domains, paths)
   placing.check(domains, paths)
     + nesting.check_hops(layers, outers)

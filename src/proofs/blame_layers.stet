@@ -6,20 +6,6 @@ spec fn layer_for(association: Association, domain: Domain, domains: [Domain]) -
   as_layer(domain, association, routes_of(domains))
 }
 
-proof fn layers_are_associations(domains: [Domain], routes: [Route]) {
-  claim every layer in layers_of(domains, routes) {
-    any domain in domains {
-      any association in domain.associations { layer == as_layer(domain, association, routes) }
-    }
-  }
-
-  claim every domain in domains {
-    every association in domain.associations {
-      layers_of(domains, routes).has(as_layer(domain, association, routes))
-    }
-  }
-}
-
 spec fn comes_before(one: Place, next: Place) -> Bool {
   is_before(one.file, one.line, next.file, next.line)
 }
