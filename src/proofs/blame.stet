@@ -123,68 +123,3 @@ proof fn faulty_endpoint_has_error(
     is_example(:id_out_of_range(endpoint.id), endpoint.line, domain, domains)
   }
 }
-
-proof fn joined_ids_are_good(above: [Line], below: [Line]) {
-  require have_good_ids(above), have_good_ids(below)
-  require below.is_empty() or below[0].meaning is :association(_, _, _)
-  claim have_good_ids(above + below)
-}
-
-proof fn paths_spoil_no_ids(lines: [Line]) {
-  require have_good_ids(grammar.without_paths(lines))
-  claim have_good_ids(lines)
-
-  last = lines.last() else return
-  above = lines[..lines.size - 1]
-  paths_spoil_no_ids(above)
-  if last.meaning is :endpoint(id, _) { paths_hide_no_id(id, above) }
-}
-
-// An endpoint has this ID, with no `association` line after it.
-spec fn is_in_use(id: Int, lines: [Line]) -> Bool {
-  claim result == any at, line in lines {
-    line.meaning is :endpoint(other, _)
-      and other == id
-      and every later in at..lines.size { lines[later].meaning is not :association(_, _, _) }
-  }
-
-  last = lines.last() else return false
-  if last.meaning is :association(_, _, _) { return false }
-  (last.meaning is :endpoint(used, _) and used == id) or is_in_use(id, lines[..lines.size - 1])
-}
-
-proof fn paths_hide_no_id(id: Int, lines: [Line]) {
-  claim is_in_use(id, lines) == is_in_use(id, grammar.without_paths(lines))
-
-  last = lines.last() else return
-  above = lines[..lines.size - 1]
-  prove grammar.without_paths(lines)
-    == grammar.without_paths(above) + if last.meaning is :path(_, _) { [] } else { [last] }
-  paths_hide_no_id(id, above)
-}
-
-proof fn valid_ids_are_written_well(associations: [Association]) {
-  spec lines = associations.flat_map(each => grammar.lines_of_association(each))
-
-  require every association in associations { endpoints.are_valid(association.endpoints) }
-
-  claim have_good_ids(lines)
-  claim lines.is_empty() or lines[0].meaning is :association(_, _, _)
-
-  last = associations.last() else return
-  above = associations[..associations.size - 1]
-  valid_ids_are_written_well(above)
-  joined_ids_are_good(
-    above.flat_map(each => grammar.lines_of_association(each)),
-    grammar.lines_of_association(last),
-  )
-}
-
-proof fn readable_lines_have_no_stray_hash(texts: [[u8]]) {
-  require grammar.unreadable(grammar.numbered(texts)).is_empty()
-  claim every text in texts { has_no_stray_hash(text) }
-
-  last = texts.last() else return
-  readable_lines_have_no_stray_hash(texts[..texts.size - 1])
-  prove has_no_stray_hash(last) by { unfold grammar.meaning_of(last) 1 }
-}

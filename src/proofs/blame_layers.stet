@@ -207,37 +207,3 @@ proof fn wrong_level_or_hops_has_error(
   faults_agree(association, domain, domains)
   faulty_layer_has_error(layer_for(association, domain, domains), layers_in(domains))
 }
-
-proof fn kept_pairs_are_nested(
-  one: Association,
-  one_domain: Domain,
-  other: Association,
-  other_domain: Domain,
-  domains: [Domain],
-) {
-  require services.are_kept(domains)
-  require domains.has(one_domain), one_domain.associations.has(one)
-  require domains.has(other_domain), other_domain.associations.has(other)
-  require one_domain.place.file != other_domain.place.file or one.line != other.line
-  require one.service == other.service
-  claim if path_of(one.service, domains) is some(path) {
-    is_placed(one, path)
-      and is_placed(other, path)
-      and if share_a_hop(one, other, path) {
-        (one_domain.level > other_domain.level and covers(one, other, path))
-          or (other_domain.level > one_domain.level and covers(other, one, path))
-      }
-  } else {
-    one_domain.level != other_domain.level
-  }
-
-  layers_are_associations(domains, routes_of(domains))
-  first = layers_in(domains).find(layer_for(one, one_domain, domains)) else return
-  second = layers_in(domains).find(layer_for(other, other_domain, domains)) else return
-  prove nesting.are_all_nested(layers_in(domains)) and levels.increase_strictly(layers_in(domains))
-  prove placing.is_sound(one, routes_of(domains)) and placing.is_sound(other, routes_of(domains))
-  prove nesting.are_nested(layers_in(domains)[first], layers_in(domains)[second])
-  hops.placement_is_as_written(one, domains)
-  hops.placement_is_as_written(other, domains)
-  hops.spans_compare_as_hops(one, other, domains)
-}
