@@ -53,6 +53,27 @@ pub proof fn clean_associations_are_nested(
   hops.first_path_is_written(one.service, found.domains)
 }
 
+// The harm of a wrong `inside`. In a clean folder, an association has a lower level than each
+// domain that it says it's inside, and that monitors its service.
+pub proof fn clean_inner_levels_are_lower(
+  files: [File],
+  inner_domain: Domain,
+  inner: Association,
+  outer_domain: Domain,
+  outer: Association,
+) {
+  spec found = report.validate(files)
+
+  require found.is_clean()
+  require found.domains.has(inner_domain), inner_domain.associations.has(inner)
+  require found.domains.has(outer_domain), outer_domain.associations.has(outer)
+  require inner.service == outer.service, inner.inside == outer_domain.name
+
+  claim inner_domain.level < outer_domain.level
+
+  kept_inner_levels_are_lower(inner, inner_domain, outer, outer_domain, found.domains)
+}
+
 // Each `endpoint` line has an ID from 1 to 8191, and an `association` line comes between any two
 // that have the same one.
 spec fn have_good_ids(lines: [Line]) -> Bool {

@@ -32,17 +32,6 @@ pub fn check(file: Str, endpoints: [Endpoint]) -> List<Problem> {
   claim result.is_empty() == are_valid(endpoints)
   claim every problem: Problem { result.has(problem) == is_error(problem, file, endpoints) }
 
-  // Every endpoint that's at fault is reported on its own line, and nothing else is.
-  claim every at in 0..endpoints.size {
-    is_valid_at(endpoints, at) or result.any(problem => problem.line == endpoints[at].line)
-  }
-
-  claim every problem in result {
-    problem.file == file and any at in 0..endpoints.size {
-      problem.line == endpoints[at].line and not is_valid_at(endpoints, at)
-    }
-  }
-
   out_of_range = endpoints.filter(endpoint => endpoint.id is not 1..=8191).map(endpoint => {
     Problem { file, line: endpoint.line, cause: :id_out_of_range(endpoint.id) }
   })

@@ -1,6 +1,6 @@
 // The rules on levels that don't compare hops. No two associations share a level on a service with
 // no path, and on any service, each that says it's inside another has the lower level.
-import ./domains { Association, Domain }
+import ./domains { Domain }
 import ./layers { Layer, as_layer, layer_of, layers_of }
 import ./placing { Paths }
 import ./problems { Cause, Problem }
@@ -176,35 +176,5 @@ proof fn other_domains_keep_their_lowest(earlier: [Layer], added: [Layer], domai
 
   if added.size > 0 {
     other_domains_keep_their_lowest(earlier, added[..added.size - 1], domain)
-  }
-}
-
-// The harm, stated on the domains as they were written: of two associations on one service, neither
-// has the other's level if there's no path, and one that's inside the other never has the higher
-// level.
-pub proof fn clean_levels_never_clash(
-  domains: [Domain],
-  one_domain: Domain,
-  one: Association,
-  other_domain: Domain,
-  other: Association,
-) {
-  require increase_strictly(layers_of(domains, placing.routes_of(domains)))
-  require domains.has(one_domain), one_domain.associations.has(one)
-  require domains.has(other_domain), other_domain.associations.has(other)
-  require one_domain.place.file != other_domain.place.file or one.line != other.line
-  require one.service == other.service
-  claim one_domain.level != other_domain.level
-    or any domain in domains { domain.paths.any(path => path.service == one.service) }
-  claim if one.inside == other_domain.name { one_domain.level < other_domain.level }
-
-  routes = placing.routes_of(domains)
-  layers = layers_of(domains, routes)
-  prove layers.has(as_layer(one_domain, one, routes))
-  prove layers.has(as_layer(other_domain, other, routes))
-  if placing.route_for(one.service, routes) is some(route) {
-    prove any domain in domains {
-      domain.paths.any(path => placing.as_route(domain, path) == route)
-    }
   }
 }

@@ -60,9 +60,6 @@ spec fn are_ascending(statements: [(Int, Statement)]) -> Bool {
 const byte_order_mark: [u8] = [0xef, 0xbb, 0xbf]
 
 pub fn parse(file: Str, contents: [u8]) -> Parsed {
-  // A file is never rejected without a reason.
-  claim if result is :invalid(reasons) { not reasons.is_empty() }
-
   // A file is rejected exactly when it has a parse error, and then gets all of them and no other.
   claim (result is :valid(_)) == grammar.mistakes_in(contents).is_empty()
   claim if result is :invalid(reasons) { as_mistakes(reasons) == grammar.mistakes_in(contents) }

@@ -35,6 +35,23 @@ proof fn kept_pairs_are_nested(
   hops.spans_compare_as_hops(one, other, domains)
 }
 
+proof fn kept_inner_levels_are_lower(
+  inner: Association,
+  inner_domain: Domain,
+  outer: Association,
+  outer_domain: Domain,
+  domains: [Domain],
+) {
+  require services.are_kept(domains)
+  require domains.has(inner_domain), inner_domain.associations.has(inner)
+  require domains.has(outer_domain), outer_domain.associations.has(outer)
+  require inner.service == outer.service, inner.inside == outer_domain.name
+  claim inner_domain.level < outer_domain.level
+
+  prove layers_in(domains).has(as_layer(inner_domain, inner, routes_of(domains)))
+  prove layers_in(domains).has(as_layer(outer_domain, outer, routes_of(domains)))
+}
+
 proof fn joined_ids_are_good(above: [Line], below: [Line]) {
   require have_good_ids(above), have_good_ids(below)
   require below.is_empty() or below[0].meaning is :association(_, _, _)
