@@ -4,12 +4,11 @@
 part proofs/blame, proofs/blame_layers, proofs/blame_placing
 
 import ./domains { Association, Domain, Endpoint, Place, ServicePath, are_in_order }
-import ./enclosure
 import ./finder { relates }
 import ./folder { File }
 import ./hops { covers, is_all_on, is_on, is_placed, path_of, share_a_hop }
+import ./inside
 import ./layers { Layer, as_layer, layers_are_associations, layers_of }
-import ./levels
 import ./nesting
 import ./placing { Route, as_route, routes_of }
 import ./problems { Cause, Problem }
@@ -17,6 +16,7 @@ import ./report
 import ./rules
 import ./services { layers_in }
 import ./spans { Relation }
+import ./ties
 
 spec fn is_faulty_domain(domain: Domain, domains: [Domain]) -> Bool {
   any other in domains {

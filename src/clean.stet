@@ -8,11 +8,11 @@ import ./folder { File }
 import ./grammar { Line }
 import ./hops { covers, is_placed, path_of, share_a_hop }
 import ./layers { as_layer, layers_are_associations }
-import ./levels
 import ./nesting
 import ./placing { routes_of }
 import ./report
 import ./services { layers_in }
+import ./ties
 
 // The harm of wrong nesting. In a clean folder, two associations that share a hop have different
 // levels, and the higher covers the lower. So two have the same level only if a file that parses

@@ -3,8 +3,8 @@
 part proofs/nesting
 
 import ./finder { Finder, relates }
+import ./inside { Outers }
 import ./layers { Layer }
-import ./levels { Outers }
 import ./problems { Cause, Problem }
 
 // If the two share a hop, their levels differ and the higher covers the lower.
@@ -36,13 +36,13 @@ pub spec fn is_cause(cause: Cause, at: Int, layers: [Layer]) -> Bool {
     or (layers[..at].first_where(other => relates(other, :ties, layer)) is some(tied)
       and cause == :shared_level(layer.service, layer.level, tied.place))
     or (layers.first_where(other => relates(other, :encloses_from_below, layer)) is some(outer)
-      and levels.inside_cause(layer, layers) is not some(:level_not_below(_, _, _))
+      and inside.level_cause(layer, layers) is not some(:level_not_below(_, _, _))
       and cause == :level_not_below(layer.level, outer.level, outer.place))
 }
 
 pub fn check_hops(layers: [Layer], outers: Outers) -> List<Problem> {
-  proved require levels.are_outers(outers, layers)
-  claim if levels.increase_strictly(layers) { result.is_empty() == are_all_nested(layers) }
+  proved require inside.are_outers(outers, layers)
+  claim if inside.are_below_outers(layers) { result.is_empty() == are_all_nested(layers) }
   claim every problem: Problem { result.has(problem) == is_hop_error(problem, layers) }
 
   others = Finder.of(layers)
@@ -59,7 +59,7 @@ pub fn check_hops(layers: [Layer], outers: Outers) -> List<Problem> {
     problems.append(causes_of(at, others, outers).map(cause => layer.problem(cause)))
   }
 
-  prove if problems.is_empty() and levels.increase_strictly(layers) { are_all_nested(layers) } by {
+  prove if problems.is_empty() and inside.are_below_outers(layers) { are_all_nested(layers) } by {
     no_error_means_nested(layers)
   }
 
@@ -72,7 +72,7 @@ pub fn check_hops(layers: [Layer], outers: Outers) -> List<Problem> {
 
 fn causes_of(at: Size, others: Finder, outers: Outers) -> List<Cause> {
   require at < others.layers.size
-  proved require levels.are_outers(outers, others.layers)
+  proved require inside.are_outers(outers, others.layers)
   claim every cause: Cause { result.has(cause) == is_cause(cause, at, others.layers) }
 
   layer = others.layers[at]
@@ -84,7 +84,7 @@ fn causes_of(at: Size, others: Finder, outers: Outers) -> List<Cause> {
   }
 
   if others.first(:encloses_from_below, layer, others.layers.size) is some(first)
-      and levels.inside_fault(layer, outers) is not some(:level_not_below(_, _, _)) {
+      and inside.level_fault(layer, outers) is not some(:level_not_below(_, _, _)) {
     causes.push(:level_not_below(layer.level, first.level, first.place))
   }
 

@@ -1,11 +1,11 @@
 // Applies the rules that compare the paths and associations of a service, across all the files.
 import ./domains { Domain }
-import ./enclosure
+import ./inside
 import ./layers { Layer, layers_of, list_layers }
-import ./levels
 import ./nesting
 import ./placing { Paths, routes_of }
 import ./problems { Problem }
+import ./ties
 
 pub spec fn layers_in(domains: [Domain]) -> [Layer] { layers_of(domains, routes_of(domains)) }
 
@@ -13,16 +13,16 @@ pub spec fn are_kept(domains: [Domain]) -> Bool {
   opaque
   placing.are_kept(domains, routes_of(domains))
     and nesting.are_all_nested(layers_in(domains))
-    and levels.increase_strictly(layers_in(domains))
-    and enclosure.is_kept(layers_in(domains))
+    and ties.are_absent(layers_in(domains))
+    and inside.are_kept(layers_in(domains))
 }
 
 pub spec fn is_error(problem: Problem, domains: [Domain]) -> Bool {
   opaque
   placing.is_error(problem, domains, routes_of(domains))
     or nesting.is_hop_error(problem, layers_in(domains))
-    or levels.is_error(problem, layers_in(domains))
-    or enclosure.is_error(problem, layers_in(domains))
+    or ties.is_error(problem, layers_in(domains))
+    or inside.is_error(problem, layers_in(domains))
 }
 
 // Errors on one line are printed in the order that they have here.
@@ -38,11 +38,11 @@ pub fn check(domains: [Domain]) -> List<Problem> {
 
   paths = Paths.of(domains)
   layers = list_layers(domains, paths)
-  outers = levels.by_domain_and_service(domains, paths)
+  outers = inside.by_domain_and_service(domains, paths)
   placing.check(domains, paths)
     + nesting.check_hops(layers, outers)
-    + levels.check(layers, outers)
-    + enclosure.check(layers, domains, paths)
+    + ties.check(layers)
+    + inside.check(layers, outers, domains, paths)
 }
 
 proof fn errors_are_in_the_files(problem: Problem, domains: [Domain]) {

@@ -29,7 +29,7 @@ proof fn layers_ascend(domains: [Domain], routes: [Route]) {
 spec fn has_tied_layer(layer: Layer, layers: [Layer]) -> Bool {
   opaque
   any other in layers {
-    levels.are_tied(other, layer) and comes_before(other.place, layer.place)
+    ties.are_tied(other, layer) and comes_before(other.place, layer.place)
   }
 }
 
@@ -42,9 +42,9 @@ spec fn layers_clash(layer: Layer, other: Layer) -> Bool {
 
 spec fn is_faulty_layer(layer: Layer, layers: [Layer]) -> Bool {
   has_tied_layer(layer, layers)
-    or levels.inside_cause(layer, layers) is not none
+    or inside.level_cause(layer, layers) is not none
     or any other in layers { layers_clash(layer, other) }
-    or (layer.inside is some(name) and enclosure.is_outside(layer, name, layers))
+    or (layer.inside is some(name) and inside.is_outside(layer, name, layers))
 }
 
 spec fn has_wrong_level_or_hops(
@@ -77,7 +77,7 @@ proof fn ties_agree(association: Association, domain: Domain, domains: [Domain])
 }
 
 proof fn inside_agrees(association: Association, domain: Domain, domains: [Domain]) {
-  claim (levels.inside_cause(layer_for(association, domain, domains), layers_in(domains))
+  claim (inside.level_cause(layer_for(association, domain, domains), layers_in(domains))
       is not none)
     == is_nested_wrongly(association, domain, domains)
 
@@ -118,7 +118,7 @@ proof fn clashes_agree(association: Association, domain: Domain, domains: [Domai
 
 proof fn covering_agrees(association: Association, domain: Domain, domains: [Domain]) {
   spec layer = layer_for(association, domain, domains)
-  claim (layer.inside is some(name) and enclosure.is_outside(layer, name, layers_in(domains)))
+  claim (layer.inside is some(name) and inside.is_outside(layer, name, layers_in(domains)))
     == is_uncovered(association, domains)
 
   hops.placement_is_as_written(association, domains)
@@ -141,8 +141,8 @@ proof fn covering_agrees(association: Association, domain: Domain, domains: [Dom
 
 spec fn is_layer_error(problem: Problem, layers: [Layer]) -> Bool {
   nesting.is_hop_error(problem, layers)
-    or levels.is_error(problem, layers)
-    or enclosure.is_error(problem, layers)
+    or ties.is_error(problem, layers)
+    or inside.is_error(problem, layers)
 }
 
 proof fn error_has_faulty_layer(problem: Problem, layers: [Layer]) {
@@ -160,16 +160,16 @@ proof fn faulty_layer_has_error(layer: Layer, layers: [Layer]) {
 
   at = layers.find(layer) else return
 
-  if levels.inside_cause(layer, layers) is some(cause) {
-    prove levels.is_nesting_error(layer.problem(cause), layers)
-  } else if layers[..at].first_where(earlier => levels.are_tied(earlier, layer)) is some(first) {
+  if inside.level_cause(layer, layers) is some(cause) {
+    prove inside.is_level_error(layer.problem(cause), layers)
+  } else if layers[..at].first_where(earlier => ties.are_tied(earlier, layer)) is some(first) {
     tie: Cause = :shared_level(layer.service, layer.level, first.place)
-    prove levels.is_tie_error(layer.problem(tie), layers)
+    prove ties.is_error(layer.problem(tie), layers)
   } else if layers.find_where(other => layers_clash(layer, other)) is some(clashing) {
     nesting.fault_has_error(at, clashing, layers)
   } else {
     name = layer.inside else return
-    prove enclosure.is_error(layer.problem(:not_within(name)), layers)
+    prove inside.is_covering_error(layer.problem(:not_within(name)), layers)
   }
 }
 

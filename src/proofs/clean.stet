@@ -27,7 +27,7 @@ proof fn kept_pairs_are_nested(
   layers_are_associations(domains, routes_of(domains))
   first = layers_in(domains).find(as_layer(one_domain, one, routes_of(domains))) else return
   second = layers_in(domains).find(as_layer(other_domain, other, routes_of(domains))) else return
-  prove nesting.are_all_nested(layers_in(domains)) and levels.increase_strictly(layers_in(domains))
+  prove nesting.are_all_nested(layers_in(domains)) and ties.are_absent(layers_in(domains))
   prove placing.is_sound(one, routes_of(domains)) and placing.is_sound(other, routes_of(domains))
   prove nesting.are_nested(layers_in(domains)[first], layers_in(domains)[second])
   hops.placement_is_as_written(one, domains)

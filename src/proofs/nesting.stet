@@ -22,12 +22,12 @@ pub proof fn fault_has_error(at: Int, other: Int, layers: [Layer]) {
     or (other < at
       and (relates(layers[other], :crosses, layers[at])
         or relates(layers[other], :ties, layers[at])))
-  claim levels.inside_cause(layers[at], layers) is not none or any problem: Problem {
+  claim inside.level_cause(layers[at], layers) is not none or any problem: Problem {
     is_hop_error(problem, layers) and problem.is_at(layers[at].place.file, layers[at].place.line)
   }
 
   layer = layers[at]
-  if levels.inside_cause(layer, layers) is not none { return }
+  if inside.level_cause(layer, layers) is not none { return }
   if layers[..at].first_where(each => relates(each, :crosses, layer)) is some(crossed) {
     is_example(:crossing(crossed.place), at, layers)
   } else if layers[..at].first_where(each => relates(each, :ties, layer)) is some(tied) {
@@ -38,12 +38,12 @@ pub proof fn fault_has_error(at: Int, other: Int, layers: [Layer]) {
 }
 
 proof fn no_error_means_nested(layers: [Layer]) {
-  require levels.increase_strictly(layers)
+  require inside.are_below_outers(layers)
   require every problem: Problem { not is_hop_error(problem, layers) }
   claim are_all_nested(layers)
 
   // So no error for `inside` stands in for one on hops.
-  prove every layer in layers { levels.inside_cause(layer, layers) is none }
+  prove every layer in layers { inside.level_cause(layer, layers) is none }
   prove every later in 0..layers.size {
     every earlier in 0..later { are_nested(layers[earlier], layers[later]) }
   } by {
