@@ -23,7 +23,7 @@ pub fn Layer.problem(self, take cause: Cause) -> Problem {
   Problem { file: @place.file, line: @place.line, cause }
 }
 
-pub fn layer_of(domain: Domain, association: Association, paths: Paths) -> Layer {
+fn layer_of(domain: Domain, association: Association, paths: Paths) -> Layer {
   from domain, association
 
   Layer {

@@ -3,8 +3,9 @@
 part proofs/nesting
 
 import ./finder { Finder, relates }
-import ./inside { Outers }
+import ./inside
 import ./layers { Layer }
+import ./outers { Outers, are_outers }
 import ./problems { Cause, Problem }
 
 // If the two share a hop, their levels differ and the higher covers the lower.
@@ -41,7 +42,7 @@ pub spec fn is_cause(cause: Cause, at: Int, layers: [Layer]) -> Bool {
 }
 
 pub fn check_hops(layers: [Layer], outers: Outers) -> List<Problem> {
-  proved require inside.are_outers(outers, layers)
+  proved require are_outers(outers, layers)
   claim if inside.are_below_outers(layers) { result.is_empty() == are_all_nested(layers) }
   claim every problem: Problem { result.has(problem) == is_hop_error(problem, layers) }
 
@@ -72,7 +73,7 @@ pub fn check_hops(layers: [Layer], outers: Outers) -> List<Problem> {
 
 fn causes_of(at: Size, others: Finder, outers: Outers) -> List<Cause> {
   require at < others.layers.size
-  proved require inside.are_outers(outers, others.layers)
+  proved require are_outers(outers, others.layers)
   claim every cause: Cause { result.has(cause) == is_cause(cause, at, others.layers) }
 
   layer = others.layers[at]

@@ -3,6 +3,7 @@ import ./domains { Domain }
 import ./inside
 import ./layers { Layer, layers_of, list_layers }
 import ./nesting
+import ./outers { find_outers }
 import ./placing { Paths, routes_of }
 import ./problems { Problem }
 import ./ties
@@ -38,11 +39,11 @@ pub fn check(domains: [Domain]) -> List<Problem> {
 
   paths = Paths.of(domains)
   layers = list_layers(domains, paths)
-  outers = inside.by_domain_and_service(domains, paths)
+  outers = find_outers(layers, domains, paths.routes)
   placing.check(domains, paths)
     + nesting.check_hops(layers, outers)
     + ties.check(layers)
-    + inside.check(layers, outers, domains, paths)
+    + inside.check(layers, outers)
 }
 
 proof fn errors_are_in_the_files(problem: Problem, domains: [Domain]) {
