@@ -49,7 +49,7 @@ fn run(options: Options) -> u8 {
   // Each report is on the latest read of the whole folder, so nothing older can get into it. If the
   // domains were seen to change during that read, the report says just that.
   claim before run_pass(files, _) {
-    last watcher.Changes.overlap_with(_, _, checked) returned overlap
+    last watcher.FolderWatch.overlap_with(_, _, checked) returned overlap
       and if overlap is :domains {
         files == watcher.kept_changing
       } else {

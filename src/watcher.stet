@@ -32,36 +32,36 @@ pub fn run<E>(top: Path, on_pass: fn([File]) fails E) {
   while not tasks.is_canceled() {
     var reading = read_whole(top, due)
     on_pass(reading.files)
-    if not reading.is_stale { reading.changes.wait_until_stale(top, reading.files) }
+    if not reading.is_stale { reading.watch.wait_until_stale(top, reading.files) }
     due = Clock.monotonic() + max_delay
-    reading.changes.wait_for_pause(due)
+    reading.watch.wait_for_pause(due)
   }
 }
 
-// `changes` has watched since before the read, and `is_stale` says whether it has told of any.
-type Reading { files: List<File>, changes: Changes, is_stale: Bool }
+// `watch` has run since before the read, and `is_stale` says whether it has told of any.
+type Reading { files: List<File>, watch: FolderWatch, is_stale: Bool }
 
 // A read that overlapped a change may mix old files with new, or miss one that was moved. So it's
 // done again, until the report is due.
 fn read_whole(top: Path, first_due: MonotonicTime) -> Reading {
   // It never gives up on domains that changed during just one try.
-  claim if last Changes.overlap_with returned :domains {
-    Changes.overlap_with.calls.count(call => call.result == :domains) >= 2
+  claim if last FolderWatch.overlap_with returned :domains {
+    FolderWatch.overlap_with.calls.count(call => call.result == :domains) >= 2
   }
 
   var due = first_due, have_domains_changed = false
   loop {
     invariant if have_domains_changed {
-      Changes.overlap_with.calls.count(call => call.result == :domains) >= 1
+      FolderWatch.overlap_with.calls.count(call => call.result == :domains) >= 1
     }
 
     started = Clock.monotonic()
 
     // The watch starts before the read, so that no change can fall between the two. It's a new one
     // each time, so lost events and a folder that was replaced need no handling of their own.
-    var changes = Changes.watch(top)
+    var watch = FolderWatch.start(top)
     snapshot = folder.read(top)
-    overlap = changes.overlap_with(top, snapshot)
+    overlap = watch.overlap_with(top, snapshot)
     is_last_try = match overlap {
       :nothing => true
       :other_files => Clock.monotonic() >= due
@@ -73,7 +73,7 @@ fn read_whole(top: Path, first_due: MonotonicTime) -> Reading {
     if is_last_try {
       return Reading {
         files: if overlap is :domains { kept_changing } else { snapshot.files },
-        changes,
+        watch,
         is_stale: overlap is not :nothing,
       }
     }
@@ -84,26 +84,26 @@ fn read_whole(top: Path, first_due: MonotonicTime) -> Reading {
       due = Clock.monotonic() + max(due - started, quiet_time)
     }
 
-    changes.wait_for_pause(due)
+    watch.wait_for_pause(due)
   }
 }
 
 // `tree` is none if the folder couldn't be watched. Then no change arrives, and only another read
 // notices one.
-type Changes { tree: TreeWatch? }
+type FolderWatch { tree: TreeWatch? }
 
-fn Changes.watch(top: Path) -> Changes {
+fn FolderWatch.start(top: Path) -> FolderWatch {
   tree = file_watch.watch_tree(top, [".git"]) catch e {
     logging.warn("can't watch the folder, so only rereading finds changes", [("reason", "{e}")])
-    return Changes { tree: none }
+    return FolderWatch { tree: none }
   }
 
-  Changes { tree }
+  FolderWatch { tree }
 }
 
 // What may have changed while `first` was being read. The second read is for the changes that Linux
 // doesn't tell of.
-fn Changes.overlap_with(edit self, top: Path, first: Snapshot) -> Changed {
+fn FolderWatch.overlap_with(edit self, top: Path, first: Snapshot) -> Impact {
   second = folder.read(top)
   if second.files != first.files or second.file_times != first.file_times { return :domains }
 
@@ -113,35 +113,35 @@ fn Changes.overlap_with(edit self, top: Path, first: Snapshot) -> Changed {
 }
 
 // Waits until there's a change, or the folder turns out to differ from `reported`.
-fn Changes.wait_until_stale(edit self, top: Path, reported: [File]) {
-  while not @arrive_within(recheck_time) {
+fn FolderWatch.wait_until_stale(edit self, top: Path, reported: [File]) {
+  while not @sees_change_within(recheck_time) {
     if tasks.is_canceled() or folder.read(top).files != reported { return }
   }
 }
 
 // Waits until the batch of changes is over, or `due` has passed.
-fn Changes.wait_for_pause(edit self, due: MonotonicTime) {
-  while Clock.monotonic() < due and @arrive_within(quiet_time) {}
+fn FolderWatch.wait_for_pause(edit self, due: MonotonicTime) {
+  while Clock.monotonic() < due and @sees_change_within(quiet_time) {}
 }
 
 // Waits for a change, and returns false if the time runs out first.
-fn Changes.arrive_within(edit self, time: Duration) -> Bool {
+fn FolderWatch.sees_change_within(edit self, time: Duration) -> Bool {
   @gather(time, until: :other_files) is not :nothing
 }
 
-// Returns the most that has changed, once that reaches `until` or the time runs out.
-fn Changes.gather(edit self, time: Duration, until: Changed) -> Changed {
+// Returns the greatest impact of any change, once that reaches `until` or the time runs out.
+fn FolderWatch.gather(edit self, time: Duration, until: Impact) -> Impact {
   edit tree = @tree else {
     _ = tasks.sleep(time)
     return :nothing
   }
 
   tasks.limit_waits(time, () => {
-    var most = Changed.nothing
+    var most = Impact.nothing
     while most.rank < until.rank and tree.next() is some(batch) {
       for change in batch {
-        changed = Changed.by(change)
-        if changed.rank > most.rank { most = changed }
+        impact = Impact.of(change)
+        if impact.rank > most.rank { most = impact }
       }
     }
 
@@ -154,14 +154,15 @@ fn Changes.gather(edit self, time: Duration, until: Changed) -> Changed {
   }
 }
 
-// `domains` covers the folders too, since they may hold domain files, and the misnamed files.
-table Changed | rank: Int {
+// How much a change matters to a read. `domains` covers the folders too, since they may hold domain
+// files, and the misnamed files.
+table Impact  | rank: Int {
   nothing     | 0
   other_files | 1
   domains     | 2
 }
 
-fn Changed.by(change: unix.Change) -> Changed {
+fn Impact.of(change: unix.Change) -> Impact {
   if change.kind is :events_lost | :watch_ended { return :domains }
   if not folder.is_hidden(change.name) {
     if change.is_folder or folder.is_domain_file(change.name) { return :domains }

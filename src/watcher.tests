@@ -4,24 +4,24 @@ import system { Disks, FakeDisk }
 import unix { FakeWatch }
 import ./report
 
-fn changed_by(kind: unix.ChangeKind, name: Str, is_folder: Bool = false) -> Changed {
-  Changed.by(unix.Change { id: 1, kind, name: name.bytes, is_folder })
+fn impact_of(kind: unix.ChangeKind, name: Str, is_folder: Bool = false) -> Impact {
+  Impact.of(unix.Change { id: 1, kind, name: name.bytes, is_folder })
 }
 
 test "a subfolder that moves may take domain files with it, unless it's hidden" {
-  expect changed_by(:moved_away, "operators", is_folder: true) == :domains
-  expect changed_by(:moved_away, ".cache", is_folder: true) == :other_files
+  expect impact_of(:moved_away, "operators", is_folder: true) == :domains
+  expect impact_of(:moved_away, ".cache", is_folder: true) == :other_files
 }
 
 test "a misnamed file counts with the domains when it comes or goes, but not when it's written" {
-  expect changed_by(each(:created, :removed, :moved_away, :moved_here), "a/b.DOMAIN") == :domains
-  expect changed_by(:created, ".b.DOMAIN") == :other_files
-  expect changed_by(:closed_after_write, "b.DOMAIN") == :other_files
-  expect changed_by(:written, "b.DOMAIN") == :nothing
+  expect impact_of(each(:created, :removed, :moved_away, :moved_here), "a/b.DOMAIN") == :domains
+  expect impact_of(:created, ".b.DOMAIN") == :other_files
+  expect impact_of(:closed_after_write, "b.DOMAIN") == :other_files
+  expect impact_of(:written, "b.DOMAIN") == :nothing
 }
 
 test "when the watch may have missed a change, the domains count as changed" {
-  expect changed_by(each(:events_lost, :watch_ended), "") == :domains
+  expect impact_of(each(:events_lost, :watch_ended), "") == :domains
 }
 
 fn check_once() -> Text { report.validate(read_once("net")).text() }
