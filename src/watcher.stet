@@ -30,62 +30,77 @@ pub fn read_once(top: Path) -> List<File> { read_whole(top, Clock.monotonic() + 
 pub fn run<E>(top: Path, on_pass: fn([File]) fails E) {
   var due = Clock.monotonic() + max_delay
   while not tasks.is_canceled() {
-    var reading = read_whole(top, due)
-    on_pass(reading.files)
-    if not reading.is_stale { reading.watch.wait_until_stale(top, reading.files) }
+    var attempt = read_whole(top, due)
+    on_pass(attempt.files)
+    if attempt.overlap is :nothing { attempt.watch.wait_until_stale(top, attempt.files) }
     due = Clock.monotonic() + max_delay
-    reading.watch.wait_for_pause(due)
+    attempt.wait_for_pause(due)
   }
 }
 
-// `watch` has run since before the read, and `is_stale` says whether it has told of any.
-type Reading { files: List<File>, watch: FolderWatch, is_stale: Bool }
-
-// A read that overlapped a change may mix old files with new, or miss one that was moved. So it's
-// done again, until the report is due.
-fn read_whole(top: Path, first_due: MonotonicTime) -> Reading {
+// A read that overlapped a change to the domains may mix old files with new, or miss one that was
+// moved, so it's done again. This gives up only when the domains change in a later try too, and
+// that one began after the extended deadline. It isn't enough for a try to end after it, since a
+// slow one says nothing of how long the changes lasted.
+fn read_whole(top: Path, due: MonotonicTime) -> Attempt {
   // It never gives up on domains that changed during just one try.
   claim if last FolderWatch.overlap_with returned :domains {
     FolderWatch.overlap_with.calls.count(call => call.result == :domains) >= 2
   }
 
-  var due = first_due, have_domains_changed = false
+  first = read_past_other_files(top, due)
+  if first.overlap is not :domains { return first }
+
+  deadline = extend_for_save(due, first.started, Clock.monotonic())
+  first.wait_for_pause(deadline)
   loop {
-    invariant if have_domains_changed {
-      FolderWatch.overlap_with.calls.count(call => call.result == :domains) >= 1
-    }
-
-    started = Clock.monotonic()
-
-    // The watch starts before the read, so that no change can fall between the two. It's a new one
-    // each time, so lost events and a folder that was replaced need no handling of their own.
-    var watch = FolderWatch.start(top)
-    snapshot = folder.read(top)
-    overlap = watch.overlap_with(top, snapshot)
-    is_last_try = match overlap {
-      :nothing => true
-      :other_files => Clock.monotonic() >= due
-
-      // A slow try that ends after `due` says nothing of whether the changes lasted that long.
-      :domains => have_domains_changed and started >= due
-    }
-
-    if is_last_try {
-      return Reading {
-        files: if overlap is :domains { kept_changing } else { snapshot.files },
-        watch,
-        is_stale: overlap is not :nothing,
-      }
-    }
-
-    // This may be one save that has only just begun, so the time that the try took is given back.
-    if overlap is :domains and not have_domains_changed {
-      have_domains_changed = true
-      due = Clock.monotonic() + max(due - started, quiet_time)
-    }
-
-    watch.wait_for_pause(due)
+    later = read_past_other_files(top, deadline)
+    if later.overlap is not :domains or later.started >= deadline { return later }
+    later.wait_for_pause(deadline)
   }
+}
+
+// The first change to the domains may be one save that has only just begun, so the time of the try
+// that it spoiled isn't counted. If other files have used up the time, the save still gets one
+// pause in which to end. Otherwise the next try would begin at once, and see the same save again.
+fn extend_for_save(
+  due: MonotonicTime,
+  started: MonotonicTime,
+  ended: MonotonicTime,
+) -> MonotonicTime {
+  time_left = due - started
+  ended + max(time_left, quiet_time)
+}
+
+// A change to another file may be the start of a batch that goes on to the domains, so a try that
+// overlaps one is done again. But what it read is sound, so once `due` has passed it's used.
+fn read_past_other_files(top: Path, due: MonotonicTime) -> Attempt {
+  loop {
+    attempt = Attempt.make(top)
+    if attempt.overlap is not :other_files or Clock.monotonic() >= due { return attempt }
+    attempt.wait_for_pause(due)
+  }
+}
+
+// One try at reading the folder. `overlap` is what changed meanwhile, and `watch` is still running.
+type Attempt { started: MonotonicTime, files: List<File>, overlap: Impact, watch: FolderWatch }
+
+fn Attempt.make(top: Path) -> Attempt {
+  started = Clock.monotonic()
+
+  // The watch starts before the read, so that no change can fall between the two. It's a new one
+  // each time, so lost events and a folder that was replaced need no handling of their own.
+  var watch = FolderWatch.start(top)
+  snapshot = folder.read(top)
+  overlap = watch.overlap_with(top, snapshot)
+  files = if overlap is :domains { kept_changing } else { snapshot.files }
+  Attempt { started, files, overlap, watch }
+}
+
+// Waits until the batch of changes is over, or `due` has passed. This takes the attempt, so that
+// its watch and its files are freed before the next one begins.
+fn Attempt.wait_for_pause(take self, due: MonotonicTime) {
+  while Clock.monotonic() < due and @watch.sees_change_within(quiet_time) {}
 }
 
 // `tree` is none if the folder couldn't be watched. Then no change arrives, and only another read
@@ -117,11 +132,6 @@ fn FolderWatch.wait_until_stale(edit self, top: Path, reported: [File]) {
   while not @sees_change_within(recheck_time) {
     if tasks.is_canceled() or folder.read(top).files != reported { return }
   }
-}
-
-// Waits until the batch of changes is over, or `due` has passed.
-fn FolderWatch.wait_for_pause(edit self, due: MonotonicTime) {
-  while Clock.monotonic() < due and @sees_change_within(quiet_time) {}
 }
 
 // Waits for a change, and returns false if the time runs out first.

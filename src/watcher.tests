@@ -24,6 +24,13 @@ test "when the watch may have missed a change, the domains count as changed" {
   expect impact_of(each(:events_lost, :watch_ended), "") == :domains
 }
 
+test "a save gets the time that was left when its try began, and one pause at least" {
+  started = Clock.monotonic()
+  ended = started + 5s
+  expect extend_for_save(started + 2s, started, ended) == ended + 2s
+  expect extend_for_save(started + each(-1s, 0s, 99ms), started, ended) == ended + 100ms
+}
+
 fn check_once() -> Text { report.validate(read_once("net")).text() }
 
 const gave_up = ".: kept changing while it was read, so it isn't checked\nnot clean: 1 error\n"
