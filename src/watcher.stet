@@ -4,6 +4,7 @@ import file_watch { TreeWatch }
 import logging
 import tasks
 import unix
+import ./file_names
 import ./folder { File, Snapshot }
 
 // A batch of changes is over when there has been none for this long.
@@ -174,12 +175,12 @@ table Impact  | rank: Int {
 
 fn Impact.of(change: unix.Change) -> Impact {
   if change.kind is :events_lost | :watch_ended { return :domains }
-  if not folder.is_hidden(change.name) {
-    if change.is_folder or folder.is_domain_file(change.name) { return :domains }
+  if not file_names.is_hidden(change.name) {
+    if change.is_folder or file_names.is_domain_file(change.name) { return :domains }
 
     // A misnamed file isn't read, so all that matters is whether it's there.
     comes_or_goes = change.kind is :created | :removed | :moved_away | :moved_here
-    if comes_or_goes and folder.is_misnamed(change.name) { return :domains }
+    if comes_or_goes and file_names.is_misnamed(change.name) { return :domains }
   }
 
   // Other files count only when they're closed. This program's own log may be one of them, and each
