@@ -6,18 +6,28 @@ import ./file_names { is_hidden }
 // A name below the folder that isn't hidden.
 pub data Entry { name: Text, found: Found }
 
-pub type Found = examined(Stat) | failed(FsError)
+pub type Found =
+  | examined(Stat)
+  | unlisted(Stat, FsError)  // It's a subfolder that can't be listed.
+  | failed(FsError)          // It can't be examined.
 
-// Returns all the entries below `top`. A subfolder that can't be listed is there a second time,
-// with the failure. `io.Folder.walk` won't do, since it gives up on a whole subfolder if one entry
-// there can't be examined.
+// The entry is among these, though it may have turned out to be a subfolder that can't be listed.
+spec fn is_kept(entry: Entry, entries: [Entry]) -> Bool {
+  entries.has(entry)
+    or (entry.found is :examined(stat) and stat.kind is :folder and any other in entries {
+      other.name == entry.name and other.found is :unlisted(same, _) and same == stat
+    })
+}
+
+// Returns all the entries below `top`. `io.Folder.walk` won't do, since it gives up on a whole
+// subfolder if one entry there can't be examined.
 pub fn walk(top: io.Folder) -> List<Entry> {
   // The top and each subfolder are listed, and all that's found there is kept.
   claim if succeeds {
     any examine_all(_, prefix, names) returned listed {
       prefix == ""
         and io.Folder.list_names(path: "") returned names
-        and listed.all(entry => result.has(entry))
+        and listed.all(entry => is_kept(entry, result))
     }
   }
 
@@ -25,7 +35,7 @@ pub fn walk(top: io.Folder) -> List<Entry> {
     every entry in result {
       if entry.found is :examined(stat) and stat.kind is :folder {
         any list(_, subfolder) returned listed {
-          subfolder == entry.name and listed.all(below => result.has(below))
+          subfolder == entry.name and listed.all(below => is_kept(below, result))
         }
       }
     }
@@ -34,7 +44,9 @@ pub fn walk(top: io.Folder) -> List<Entry> {
   var entries = examine_all(top, "", top.list_names()), at = 0
   while at < entries.size {
     if entries[at].found is :examined(stat) and stat.kind is :folder {
-      entries.append(list(top, entries[at].name))
+      entries.append(list(top, entries[at].name)) catch e {
+        entries[at].found = :unlisted(stat, e.reason)
+      }
     }
 
     at += 1
@@ -45,21 +57,21 @@ pub fn walk(top: io.Folder) -> List<Entry> {
 
 // The subfolder is opened after it's listed, so that no more than two files are ever open.
 fn list(top: io.Folder, subfolder: Str) -> List<Entry> {
-  // Unless the subfolder has gone, the result is its entries or else an error under its name.
-  claim (any examine_all(_, prefix, names) returned listed {
-    prefix == "{subfolder}/"
-      and io.Folder.list_names(path: subfolder) returned names
-      and result == listed
-  })
-    or (result is [entry] and entry.name == subfolder and entry.found is :failed(_))
+  // Unless the subfolder has gone, this returns its entries or else fails.
+  claim fails
+    or (any examine_all(_, prefix, names) returned listed {
+      prefix == "{subfolder}/"
+        and io.Folder.list_names(path: subfolder) returned names
+        and result == listed
+    })
     or io.Folder.list_names failed io.Error { reason: :missing, .. }
     or io.Folder.subfolder failed io.Error { reason: :missing, .. }
 
   {
     names = top.list_names(subfolder)
     examine_all(top.subfolder(subfolder), "{subfolder}/", names)
-  } catch e {
-    if e.reason is :missing { [] } else { [Entry { name: subfolder, found: :failed(e.reason) }] }
+  } catch io.Error { reason: :missing, .. } {
+    []
   }
 }
 

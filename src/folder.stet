@@ -34,7 +34,8 @@ pub spec fn are_in_order(files: [File]) -> Bool {
 spec fn are_all_in(entries: [Entry], files: [File]) -> Bool {
   every entry in entries {
     match entry.found {
-      :failed(reason) => files.has(File { name: entry.name, contents: :unreadable(reason) })
+      :failed(reason) | :unlisted(_, reason) =>
+        files.has(File { name: entry.name, contents: :unreadable(reason) })
       :examined(stat) => match stat.kind {
         :folder => true
         :link => files.has(File { name: entry.name, contents: :unreadable(:link) })
@@ -101,29 +102,35 @@ fn Snapshot.fill(edit self, top: Path) {
   for at, entry in entries {
     invariant are_all_in(entries[..at], @files)
 
-    @add_time(entry)
-    contents: Contents = match entry.found {
-      :failed(reason) => :unreadable(reason)
-      :examined(stat) if stat.kind is :folder => continue
-      :examined(stat) if stat.kind is :link => :unreadable(:link)
-      _ if is_domain_file(entry.name) => read_file(folder, entry.name)
-      _ if is_misnamed(entry.name) => :misnamed
-      else => continue
-    }
-
-    @files.push(File { name: entry.name, contents })
+    @add(folder, entry)
   }
+}
+
+// Takes in the entry's time and its contents, as far as its kind has them.
+fn Snapshot.add(edit self, folder: io.Folder, entry: Entry) {
+  Entry { name, found } = entry
+  contents: Contents = match found {
+    :failed(reason) => :unreadable(reason)
+    :unlisted(stat, reason) => {
+      @folder_times.push((name, stat.modified))
+      :unreadable(reason)
+    }
+    :examined(stat) if stat.kind is :folder => {
+      @folder_times.push((name, stat.modified))
+      return
+    }
+    :examined(stat) if is_domain_file(name) => {
+      @file_times.push((name, stat.modified))
+      if stat.kind is :link { :unreadable(:link) } else { read_file(folder, name) }
+    }
+    :examined(stat) if stat.kind is :link => :unreadable(:link)
+    _ if is_misnamed(name) => :misnamed
+    else => return
+  }
+
+  @files.push(File { name, contents })
 }
 
 fn read_file(folder: io.Folder, name: Str) -> Contents {
   (:bytes(folder.read(name, max_bytes: max_file_bytes))) catch e { :unreadable(e.reason) }
-}
-
-fn Snapshot.add_time(edit self, entry: Entry) {
-  :examined(stat) = entry.found else return
-  if stat.kind is :folder {
-    @folder_times.push((entry.name, stat.modified))
-  } else if is_domain_file(entry.name) {
-    @file_times.push((entry.name, stat.modified))
-  }
 }
