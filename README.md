@@ -118,6 +118,22 @@ A file that doesn't parse gets only its parse errors, and the rules treat it as 
 same with a file that's refused for its name or its size.
 
 ## Limits
+- A mistyped PATH for `--only` picks nothing, and there's no warning. The verdict is still on the
+  whole folder.
+- A half-written file that's sound so far passes `--once`. The watcher reports again when the rest
+  arrives.
+- A log in the folder has to stay open, as with `| tee net/log`. One that's reopened for each line
+  sets off passes without end.
+- `mawatch .` stays with a folder that's moved aside, and never sees the one that takes its place.
+  Give the folder's whole path instead.
+- Very heavy writing to other files in a large folder can give it the error `kept changing`, though
+  no domain file changed.
+- A comment runs past U+2028, U+2029, U+0085, a form feed and a vertical tab, though an editor may
+  show one as a line break.
+- Memory can far exceed the files' size. It takes 3 GB for 16 MiB of bad lines, and 1.8 GB for a
+  file of 7 MB whose path below the folder has 3,800 bytes.
+
+### Changes during a read
 A read of the folder is done again if it overlaps a change. That's seen by the watch, by reading
 twice, and by the modification times of the domain files. If the folder can't be watched, its own
 time counts too, and so do those of its subfolders that aren't hidden, whatever changed them.
@@ -187,9 +203,8 @@ proofs says that a pass finishes, or that the files fit in memory.
 - That a wrong PATH for `--only` is refused, and a right one isn't.
 - The wording of the errors, the numbers in the closing line, the order of errors on one line, and
   that no error is printed twice.
-- That time and memory roughly follow the size of the files, however long a domain's name is or
-  however many associations a service has, and that a file over the limit costs no more for being
-  larger.
+- That a long domain name, or many associations on one service, doesn't make time and memory grow
+  out of proportion to the files, and that a file over the limit costs no more for being larger.
 
 The tests compare the reports with a plain model while generated edits race the watcher. Scripts try
 the built program with real watches, and on a folder of 950,000 endpoints, which takes about half
