@@ -39,8 +39,6 @@
 - If the folder disappears while it's watched, that's an error on `.` until it comes back. If
   the working folder was removed too, as with `mawatch .`, a relative name never leads to the new
   one, so give the whole path.
-- A symbolic link in the folder is an error whatever it leads to, unless its name begins with a dot.
-  The folder itself may be a link.
 - An entry that can't be examined gets only `can't be read`, even if its name is nearly right. One
   that's listed, but that Linux then says isn't there, counts as removed. A subfolder that can't be
   examined, even a hidden one, may keep the folder from being watched.
