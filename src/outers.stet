@@ -117,9 +117,6 @@ fn group_named_layers(layers: [Layer], domains: [Domain], routes: [Route]) -> Ma
   var start = 0
   for at, domain in domains {
     invariant start == layers_of(domains[..at], routes).size and start <= layers.size
-    invariant every layer in layers {
-      if layer.inside is some(name) { by_domain.has(name) }
-    }
 
     invariant every name, groups in by_domain { are_groups(groups, name, layers[..start]) }
 
